@@ -1,0 +1,49 @@
+// Points in the plane, and the upright boxes that bound them.
+
+import ../problem { Problem, check_finite }
+
+pub data Point { x: F64, y: F64 }
+
+// Returns the straight-line distance. Every distance between points in the package is this one.
+pub fn Point.distance_to(self, other: Point) -> F64 {
+  across = (@x - other.x).abs()
+  up = (@y - other.y).abs()
+
+  // The squares of tiny offsets round to 0. Searches for neighbors rely on a distance never being
+  // less than either offset, so that's made true for those too.
+  longer = if across > up { across } else { up }
+  length = (across * across + up * up).sqrt()
+  if length < longer { longer } else { length }
+}
+
+pub fn check_point(name: Str, point: Point) fails Problem {
+  check_finite(name, point.x)
+  check_finite(name, point.y)
+}
+
+pub data Bounds { left: F64, bottom: F64, right: F64, top: F64 }
+
+pub fn Bounds.width(self) -> F64 { @right - @left }
+pub fn Bounds.height(self) -> F64 { @top - @bottom }
+pub fn Bounds.area(self) -> F64 { @width() * @height() }
+
+pub fn Bounds.contains(self, point: Point) -> Bool {
+  @left <= point.x <= @right and @bottom <= point.y <= @top
+}
+
+// Returns the box that reaches `margin` further on every side.
+pub fn Bounds.widened(self, margin: F64) -> Bounds {
+  Bounds {
+    left: @left - margin,
+    bottom: @bottom - margin,
+    right: @right + margin,
+    top: @top + margin,
+  }
+}
+
+// Refuses a box that's flat, or in which a squared distance could overflow.
+pub fn check_bounds(bounds: Bounds) fails Problem {
+  (width, height) = (bounds.width(), bounds.height())
+  if not (width * width + height * height).is_finite() { fail :region_too_large }
+  if width <= 0.0 or height <= 0.0 or bounds.area() < F64.smallest_normal() { fail :no_area }
+}

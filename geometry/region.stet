@@ -1,0 +1,38 @@
+// The part of the plane in which points are drawn or were observed.
+
+import math { pi }
+import ../problem { Problem, check_finite, check_positive }
+import ./point { Bounds, Point, check_bounds, check_point }
+
+type Shape = rectangle | disc(Disc)
+type Disc { center: Point, radius: F64 }
+
+// A region includes its border.
+pub type Region { pub readonly bounds: Bounds, pub readonly area: F64, shape: Shape }
+
+pub fn Region.rectangle(left: F64, bottom: F64, right: F64, top: F64) -> Region fails Problem {
+  check_finite("left", left)
+  check_finite("bottom", bottom)
+  check_finite("right", right)
+  check_finite("top", top)
+  bounds = Bounds { left, bottom, right, top }
+  check_bounds(bounds)
+  Region { bounds, area: bounds.area(), shape: :rectangle }
+}
+
+pub fn Region.disc(center: Point, radius: F64) -> Region fails Problem {
+  check_point("center", center)
+  check_positive("radius", radius)
+  middle = Bounds { left: center.x, bottom: center.y, right: center.x, top: center.y }
+  bounds = middle.widened(radius)
+  check_bounds(bounds)
+  Region { bounds, area: pi * radius * radius, shape: :disc(Disc { center, radius }) }
+}
+
+pub fn Region.contains(self, point: Point) -> Bool {
+  if not @bounds.contains(point) { return false }
+  match @shape {
+    :rectangle => true
+    :disc(disc) => point.distance_to(disc.center) <= disc.radius
+  }
+}

@@ -1,0 +1,23 @@
+// The reasons for which the package refuses a call.
+
+pub type Problem = not_finite(Text) | not_positive(Text) | no_area | region_too_large
+
+pub Problem is Shown {
+  fn text(self) -> Text {
+    match self {
+      :not_finite(name) => "{name} has to be a finite number"
+      :not_positive(name) => "{name} has to be more than 0"
+      :no_area => "the region has no area"
+      :region_too_large => "the region is too large for its distances to be computed"
+    }
+  }
+}
+
+pub fn check_finite(name: Str, value: F64) fails Problem {
+  if not value.is_finite() { fail :not_finite(name) }
+}
+
+pub fn check_positive(name: Str, value: F64) fails Problem {
+  check_finite(name, value)
+  if value <= 0.0 { fail :not_positive(name) }
+}
