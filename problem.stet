@@ -1,6 +1,12 @@
 // The reasons for which the package refuses a call.
 
-pub type Problem = not_finite(Text) | not_positive(Text) | no_area | region_too_large
+pub type Problem =
+  | not_finite(Text)
+  | not_positive(Text)
+  | no_area
+  | region_too_large
+  | too_few_corners
+  | tangled_polygon
 
 pub Problem is Shown {
   fn text(self) -> Text {
@@ -9,6 +15,8 @@ pub Problem is Shown {
       :not_positive(name) => "{name} has to be more than 0"
       :no_area => "the region has no area"
       :region_too_large => "the region is too large for its distances to be computed"
+      :too_few_corners => "an outline or a hole needs at least 3 corners"
+      :tangled_polygon => "the polygon's edges cross, or a hole isn't within the rest of it"
     }
   }
 }

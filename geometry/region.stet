@@ -3,8 +3,9 @@
 import math { pi }
 import ../problem { Problem, check_finite, check_positive }
 import ./point { Bounds, Point, check_bounds, check_point }
+import ./polygon { Polygon }
 
-type Shape = rectangle | disc(Disc)
+type Shape = rectangle | disc(Disc) | polygon(Polygon)
 type Disc { center: Point, radius: F64 }
 
 // A region includes its border.
@@ -29,10 +30,18 @@ pub fn Region.disc(center: Point, radius: F64) -> Region fails Problem {
   Region { bounds, area: pi * radius * radius, shape: :disc(Disc { center, radius }) }
 }
 
+// The corners of the outline and of each hole may go around in either direction. Edges may touch,
+// but not cross.
+pub fn Region.polygon(outline: [Point], holes: [List<Point>] = []) -> Region fails Problem {
+  polygon = Polygon.new(outline, holes)
+  Region { bounds: polygon.bounds, area: polygon.area, shape: :polygon(polygon) }
+}
+
 pub fn Region.contains(self, point: Point) -> Bool {
   if not @bounds.contains(point) { return false }
   match @shape {
     :rectangle => true
     :disc(disc) => point.distance_to(disc.center) <= disc.radius
+    :polygon(polygon) => polygon.contains(point)
   }
 }

@@ -1,4 +1,4 @@
-fn at(x: F64, y: F64) -> Point { Point { x, y } }
+import ../tests/samples { at, square }
 
 test "a rectangle includes its border and nothing beyond it" {
   plot = Region.rectangle(1.0, 2.0, 4.0, 4.0)
@@ -13,6 +13,12 @@ test "a disc includes its border and not the corners of its box" {
   expect pond.area == 25.0 * pi
   expect pond.contains(at(4.0, 5.0)) and pond.contains(at(-4.0, 1.0))
   expect not pond.contains(at(4.0, 5.01))
+}
+
+test "a polygon leaves out its holes" {
+  park = Region.polygon(square(0, 10), holes: [square(2, 5)])
+  expect park.area == 91.0
+  expect park.contains(at(1.0, 1.0)) and not park.contains(at(3.0, 3.0))
 }
 
 expect Region.rectangle(0.0, 0.0, 0.0, 1.0) fails :no_area

@@ -1,0 +1,147 @@
+// Polygons with holes. Each is cut into trapezoids by a level line through every corner, which
+// gives its area, makes it quick to find a point in it, and shows whether its edges cross.
+
+import ../problem { Problem }
+import ./point { Bounds, Point, check_bounds, check_point }
+
+// The inside of the polygon is on an edge's left.
+pub data Edge { from: Point, to: Point }
+
+// Where an edge meets the two level lines around a strip.
+type Side { bottom_x: F64, top_x: F64 }
+
+// Going to the right across a strip, `depth_change` is 1 at an edge that leads in, and else -1.
+type Crossing { side: Side, depth_change: Int }
+
+type Trapezoid { bottom: F64, top: F64, left: Side, right: Side }
+
+pub type Polygon {
+  pub readonly bounds: Bounds,
+  pub readonly area: F64,
+  pub readonly edges: List<Edge>,
+  pieces: List<Trapezoid>,  // These go from the lowest strip to the highest.
+}
+
+pub fn Polygon.new(outline: [Point], holes: [List<Point>]) -> Polygon fails Problem {
+  var edges = ring_edges(outline, is_hole: false)
+  for hole in holes { edges.append(ring_edges(hole, is_hole: true)) }
+  bounds = bounds_of(edges)
+  check_bounds(bounds)
+
+  // This is how far rounding can move the place where an edge meets a level line.
+  slack = 8.0 * F64.epsilon() * max(bounds.left.abs(), bounds.right.abs())
+  pieces = cut_into_trapezoids(edges, slack)
+  var area = 0.0
+  for piece in pieces { area += piece.area() }
+  if area <= slack * bounds.height() { fail :no_area }
+  Polygon { bounds, area, edges, pieces }
+}
+
+pub fn Polygon.contains(self, point: Point) -> Bool {
+  for piece in @pieces[@pieces.partition_point(each => each.top < point.y)..] {
+    if piece.bottom > point.y { break }
+    (left, right) = piece.span_at(point.y)
+    if left <= point.x <= right { return true }
+  }
+
+  false
+}
+
+// Returns a ring's edges, counterclockwise for an outline and clockwise for a hole.
+fn ring_edges(corners: [Point], is_hole: Bool) -> List<Edge> fails Problem {
+  if corners.size < 3 { fail :too_few_corners }
+  for corner in corners { check_point("a corner's coordinate", corner) }
+
+  origin = corners[0]
+  var edges = List<Edge>(), twice_area = 0.0
+  for i, from in corners {
+    to = corners[(i + 1) % corners.size]
+    if from != to { edges.push(Edge { from, to }) }
+    twice_area += (from.x - origin.x) * (to.y - origin.y) - (from.y - origin.y) * (to.x - origin.x)
+  }
+
+  if edges.is_empty() { fail :no_area }
+  is_clockwise = twice_area < 0.0
+  if is_clockwise == is_hole { return edges }
+  edges.map(edge => Edge { from: edge.to, to: edge.from })
+}
+
+fn bounds_of(edges: [Edge]) -> Bounds {
+  far = F64.infinity()
+  var bounds = Bounds { left: far, bottom: far, right: -far, top: -far }
+  for edge in edges {
+    bounds.left = min(bounds.left, edge.from.x)
+    bounds.bottom = min(bounds.bottom, edge.from.y)
+    bounds.right = max(bounds.right, edge.from.x)
+    bounds.top = max(bounds.top, edge.from.y)
+  }
+
+  bounds
+}
+
+fn cut_into_trapezoids(edges: [Edge], slack: F64) -> List<Trapezoid> fails Problem {
+  var levels = edges.map(edge => edge.from.y)
+  levels.sort_by(y => y)
+  levels.dedup()
+
+  // Strip k lies between levels k and k + 1.
+  var strips = List.filled(levels.size, List<Crossing>())
+  for edge in edges {
+    goes_down = edge.to.y < edge.from.y
+    (low, high) = if goes_down { (edge.to, edge.from) } else { (edge.from, edge.to) }
+    for k in levels.partition_point(y => y < low.y)..levels.partition_point(y => y < high.y) {
+      side = Side { bottom_x: x_at(low, high, levels[k]), top_x: x_at(low, high, levels[k + 1]) }
+      strips[k].push(Crossing { side, depth_change: if goes_down { 1 } else { -1 } })
+    }
+  }
+
+  var pieces = List<Trapezoid>()
+  for k in 0..levels.size - 1 {
+    strips[k].sort_by(crossing => crossing.side.bottom_x + crossing.side.top_x)
+    pieces.append(cut_strip(strips[k], levels[k], levels[k + 1], slack))
+  }
+
+  pieces
+}
+
+// Returns the parts of a strip that are inside, given its crossings from left to right.
+fn cut_strip(crossings: [Crossing], bottom: F64, top: F64, slack: F64) -> List<Trapezoid>
+    fails Problem {
+  var pieces = List<Trapezoid>(), depth = 0
+  for i in 1..crossings.size {
+    depth += crossings[i - 1].depth_change
+    (a, b) = (crossings[i - 1].side, crossings[i].side)
+    gaps = (b.bottom_x - a.bottom_x, b.top_x - a.top_x)
+
+    // Edges that only touch may be in either order, and what's between them is border.
+    are_touching = gaps.0.abs() <= slack and gaps.1.abs() <= slack
+    if not are_touching {
+      if min(gaps.0, gaps.1) < -slack or depth is not (0 | 1) { fail :tangled_polygon }
+      if depth == 0 { continue }
+    }
+
+    pieces.push(Trapezoid {
+      bottom,
+      top,
+      left: Side { bottom_x: min(a.bottom_x, b.bottom_x), top_x: min(a.top_x, b.top_x) },
+      right: Side { bottom_x: max(a.bottom_x, b.bottom_x), top_x: max(a.top_x, b.top_x) },
+    })
+  }
+
+  pieces
+}
+
+// Returns where a line is at height y. It's exact at both ends, and all along an upright line.
+fn x_at(low: Point, high: Point, y: F64) -> F64 {
+  if y == high.y { high.x } else { low.x + (high.x - low.x) * ((y - low.y) / (high.y - low.y)) }
+}
+
+fn Trapezoid.span_at(self, y: F64) -> (F64, F64) { (@side_at(@left, y), @side_at(@right, y)) }
+
+fn Trapezoid.side_at(self, side: Side, y: F64) -> F64 {
+  x_at(Point { x: side.bottom_x, y: @bottom }, Point { x: side.top_x, y: @top }, y)
+}
+
+fn Trapezoid.bottom_width(self) -> F64 { @right.bottom_x - @left.bottom_x }
+fn Trapezoid.top_width(self) -> F64 { @right.top_x - @left.top_x }
+fn Trapezoid.area(self) -> F64 { (@bottom_width() + @top_width()) / 2.0 * (@top - @bottom) }

@@ -1,0 +1,78 @@
+import math { tau }
+import random
+import ../tests/samples { at, ring, square }
+
+test "a polygon may be given in either direction, with or without its first corner repeated" {
+  corners = ring([(0, 0), (4, 0), (4, 1), (1, 1), (1, 3), (0, 3)])
+  ell = Polygon.new(each(corners, corners.reversed(), corners + [corners[0]]), [])
+  expect ell.area == 6.0
+  expect ell.bounds == Bounds { left: 0.0, bottom: 0.0, right: 4.0, top: 3.0 }
+  expect corners.all(corner => ell.contains(corner))
+  expect ell.contains(at(2.5, 1.0)) and ell.contains(at(1.0, 2.3)) and ell.contains(at(0.5, 0.5))
+  expect not ell.contains(at(2.0, 2.0)) and not ell.contains(at(0.5, 3.1))
+}
+
+test "a hole is outside, and its border is inside" {
+  park = Polygon.new(square(0, 10), [each(square(2, 5), square(2, 5).reversed())])
+  expect park.area == 91.0
+  expect not park.contains(at(3.0, 3.0))
+  expect park.contains(at(2.0, 3.0)) and park.contains(at(3.0, 5.0)) and park.contains(at(6.0, 3.0))
+}
+
+test "a hole may touch the outline" {
+  expect Polygon.new(square(0, 10), [square(0, 5)]).area == 75.0
+  expect Polygon.new(ring([(0, 0), (9, 0), (0, 9)]), [square(2, 3), square(3, 4)]).area == 38.5
+}
+
+test "tangled polygons are refused" {
+  expect Polygon.new(ring([(0, 0), (2, 2), (2, 0), (0, 2)]), []) fails :tangled_polygon
+  expect Polygon.new(ring([(0, 0), (2, 2), (0, 2), (2, 0)]), []) fails :tangled_polygon
+  expect Polygon.new(square(0, 4) + square(0, 4), []) fails :tangled_polygon
+  expect Polygon.new(square(0, 4), [each(square(3, 6), square(5, 6))]) fails :tangled_polygon
+  expect Polygon.new(square(0, 9), [square(1, 5), square(2, 6)]) fails :tangled_polygon
+}
+
+expect Polygon.new(ring([(0, 0), (1, 1)]), []) fails :too_few_corners
+expect Polygon.new(ring([(1, 1), (1, 1), (1, 1)]), []) fails :no_area
+expect Polygon.new([at(0.0, 0.0), at(0.1, 0.3), at(0.3, 0.9)], []) fails :no_area
+expect Polygon.new(square(0, 1), [square(0, 1)]) fails :no_area
+expect Polygon.new(square(0, 1) + [at(F64.nan(), 0.0)], []) fails :not_finite(_)
+
+// Its corners come in pairs whose heights differ only by rounding.
+test "a regular polygon has its area and all of its corners" {
+  sides = each(3..40)
+  step = tau / F64(sides)
+  corners = List.filled_by(sides, i => at((step * F64(i)).cos(), (step * F64(i)).sin()))
+  polygon = Polygon.new(corners, [])
+  expect polygon.area.is_near(F64(sides) * step.sin() / 2.0, 1e-12)
+  expect corners.all(corner => polygon.contains(corner))
+}
+
+// A point is inside if a ray from it crosses the border an odd number of times.
+fn is_inside_by_ray(corners: [Point], point: Point) -> Bool {
+  var is_inside = false
+  for i, a in corners {
+    b = corners[(i + 1) % corners.size]
+    if (a.y > point.y) != (b.y > point.y)
+        and point.x < a.x + (b.x - a.x) * (point.y - a.y) / (b.y - a.y) {
+      is_inside = not is_inside
+    }
+  }
+
+  is_inside
+}
+
+test "a jagged polygon agrees with casting a ray" (seed: Int) {
+  var rng = random.new(seed), corners = List<Point>()
+  sides = rng.between(3, 30)
+  for i in 0..sides {
+    (angle, radius) = (tau * F64(i) / F64(sides), 0.1 + rng.float())
+    corners.push(at(radius * angle.cos(), radius * angle.sin()))
+  }
+
+  polygon = Polygon.new(corners, [])
+  for _ in 0..50 {
+    point = at(2.4 * rng.float() - 1.2, 2.4 * rng.float() - 1.2)
+    expect polygon.contains(point) == is_inside_by_ray(corners, point)
+  }
+}
