@@ -3,11 +3,26 @@
 
 pub module
 
+import random
 import ./geometry/point
 import ./geometry/region
+import ./models/chance
 import ./problem
 
 pub type Point = point.Point
 pub type Bounds = point.Bounds
 pub type Region = region.Region
 pub type Problem = problem.Problem
+
+// Draws points that take no notice of each other (a Poisson process). `density` is their mean
+// number per unit of area.
+pub fn draw_independent(region: Region, density: F64, seed: Int) -> List<Point> fails Problem {
+  var rng = random.new(seed)
+  chance.draw(region, density, edit rng)
+}
+
+// Draws exactly `count` points that take no notice of each other.
+pub fn draw_exactly(region: Region, count: Size, seed: Int) -> List<Point> {
+  var rng = random.new(seed)
+  chance.scatter(region, count, edit rng)
+}

@@ -3,6 +3,8 @@
 pub type Problem =
   | not_finite(Text)
   | not_positive(Text)
+  | negative(Text)
+  | too_many_points
   | no_area
   | region_too_large
   | too_few_corners
@@ -13,6 +15,8 @@ pub Problem is Shown {
     match self {
       :not_finite(name) => "{name} has to be a finite number"
       :not_positive(name) => "{name} has to be more than 0"
+      :negative(name) => "{name} can't be negative"
+      :too_many_points => "the model calls for more points than a list can hold"
       :no_area => "the region has no area"
       :region_too_large => "the region is too large for its distances to be computed"
       :too_few_corners => "an outline or a hole needs at least 3 corners"
@@ -28,4 +32,14 @@ pub fn check_finite(name: Str, value: F64) fails Problem {
 pub fn check_positive(name: Str, value: F64) fails Problem {
   check_finite(name, value)
   if value <= 0.0 { fail :not_positive(name) }
+}
+
+pub fn check_not_negative(name: Str, value: F64) fails Problem {
+  check_finite(name, value)
+  if value < 0.0 { fail :negative(name) }
+}
+
+// A list holds at most 2^48 items.
+pub fn check_count(expected: F64) fails Problem {
+  if not (expected <= F64(1 << 48)) { fail :too_many_points }
 }

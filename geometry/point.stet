@@ -1,5 +1,7 @@
 // Points in the plane, and the upright boxes that bound them.
 
+import math { tau }
+import random { Rng }
 import ../problem { Problem, check_finite }
 
 pub data Point { x: F64, y: F64 }
@@ -14,6 +16,13 @@ pub fn Point.distance_to(self, other: Point) -> F64 {
   longer = if across > up { across } else { up }
   length = (across * across + up * up).sqrt()
   if length < longer { longer } else { length }
+}
+
+// Returns a point that's equally likely to be anywhere within `radius` of `center`.
+pub fn random_in_disc(center: Point, radius: F64, edit rng: Rng) -> Point {
+  distance = radius * rng.float().sqrt()
+  angle = tau * rng.float()
+  Point { x: center.x + distance * angle.cos(), y: center.y + distance * angle.sin() }
 }
 
 pub fn check_point(name: Str, point: Point) fails Problem {
@@ -39,6 +48,12 @@ pub fn Bounds.widened(self, margin: F64) -> Bounds {
     right: @right + margin,
     top: @top + margin,
   }
+}
+
+pub fn random_in_bounds(bounds: Bounds, edit rng: Rng) -> Point {
+  x = bounds.left + bounds.width() * rng.float()
+  y = bounds.bottom + bounds.height() * rng.float()
+  Point { x, y }
 }
 
 // Refuses a box that's flat, or in which a squared distance could overflow.

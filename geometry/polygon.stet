@@ -1,6 +1,7 @@
 // Polygons with holes. Each is cut into trapezoids by a level line through every corner, which
 // gives its area, makes it quick to find a point in it, and shows whether its edges cross.
 
+import random { Rng }
 import ../problem { Problem }
 import ./point { Bounds, Point, check_bounds, check_point }
 
@@ -19,7 +20,8 @@ pub type Polygon {
   pub readonly bounds: Bounds,
   pub readonly area: F64,
   pub readonly edges: List<Edge>,
-  pieces: List<Trapezoid>,  // These go from the lowest strip to the highest.
+  pieces: List<Trapezoid>,   // These go from the lowest strip to the highest.
+  running_areas: List<F64>,  // For each piece, the area of it and all those before it.
 }
 
 pub fn Polygon.new(outline: [Point], holes: [List<Point>]) -> Polygon fails Problem {
@@ -31,10 +33,14 @@ pub fn Polygon.new(outline: [Point], holes: [List<Point>]) -> Polygon fails Prob
   // This is how far rounding can move the place where an edge meets a level line.
   slack = 8.0 * F64.epsilon() * max(bounds.left.abs(), bounds.right.abs())
   pieces = cut_into_trapezoids(edges, slack)
-  var area = 0.0
-  for piece in pieces { area += piece.area() }
+  var area = 0.0, running_areas = List<F64>()
+  for piece in pieces {
+    area += piece.area()
+    running_areas.push(area)
+  }
+
   if area <= slack * bounds.height() { fail :no_area }
-  Polygon { bounds, area, edges, pieces }
+  Polygon { bounds, area, edges, pieces, running_areas }
 }
 
 pub fn Polygon.contains(self, point: Point) -> Bool {
@@ -45,6 +51,19 @@ pub fn Polygon.contains(self, point: Point) -> Bool {
   }
 
   false
+}
+
+// Returns a point that's equally likely to be anywhere inside. Rounding may leave it just outside.
+pub fn Polygon.random_point(self, edit rng: Rng) -> Point {
+  target = @area * rng.float()
+  piece = @pieces[@running_areas.partition_point(area => area < target)]
+
+  // A trapezoid is a triangle that stands on its bottom and another that hangs from its top.
+  is_standing = rng.float() * (piece.bottom_width() + piece.top_width()) < piece.bottom_width()
+  from_tip = (piece.top - piece.bottom) * rng.float().sqrt()
+  y = if is_standing { piece.top - from_tip } else { piece.bottom + from_tip }
+  (left, right) = piece.span_at(y)
+  Point { x: left + (right - left) * rng.float(), y }
 }
 
 // Returns a ring's edges, counterclockwise for an outline and clockwise for a hole.

@@ -1,8 +1,9 @@
 // The part of the plane in which points are drawn or were observed.
 
 import math { pi }
+import random { Rng }
 import ../problem { Problem, check_finite, check_positive }
-import ./point { Bounds, Point, check_bounds, check_point }
+import ./point { Bounds, Point, check_bounds, check_point, random_in_bounds, random_in_disc }
 import ./polygon { Polygon }
 
 type Shape = rectangle | disc(Disc) | polygon(Polygon)
@@ -43,5 +44,19 @@ pub fn Region.contains(self, point: Point) -> Bool {
     :rectangle => true
     :disc(disc) => point.distance_to(disc.center) <= disc.radius
     :polygon(polygon) => polygon.contains(point)
+  }
+}
+
+// Returns a point that's equally likely to be anywhere in the region.
+pub fn Region.random_point(self, edit rng: Rng) -> Point {
+  loop {
+    point = match @shape {
+      :rectangle => random_in_bounds(@bounds, edit rng)
+      :disc(disc) => random_in_disc(disc.center, disc.radius, edit rng)
+      :polygon(polygon) => polygon.random_point(edit rng)
+    }
+
+    // Once in a long while, rounding puts a point just over the border.
+    if @contains(point) { return point }
   }
 }

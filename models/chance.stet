@@ -1,0 +1,36 @@
+// Points that take no notice of each other.
+
+import random { Rng }
+import ../geometry/point { Point }
+import ../geometry/region { Region }
+import ../problem { Problem, check_count, check_not_negative }
+
+// Returns exactly `count` points, each equally likely to be anywhere in the region.
+pub fn scatter(region: Region, count: Size, edit rng: Rng) -> List<Point> {
+  var points = List<Point>()
+  for _ in 0..count { points.push(region.random_point(edit rng)) }
+  points
+}
+
+// Draws a Poisson process, in which the number of points is left to chance too.
+pub fn draw(region: Region, density: F64, edit rng: Rng) -> List<Point> fails Problem {
+  check_not_negative("density", density)
+  count = poisson_count(density * region.area, edit rng)
+  scatter(region, count, edit rng)
+}
+
+// Returns a number from the Poisson distribution, by counting the events that happen before time
+// `mean`. That's no slower than making as many points, which is what its callers go on to do.
+pub fn poisson_count(mean: F64, edit rng: Rng) -> Size fails Problem {
+  check_count(mean)
+  var count = 0, time = wait(edit rng)
+  while time < mean {
+    count += 1
+    time += wait(edit rng)
+  }
+
+  count
+}
+
+// Returns the time until the next event, if events happen at random and once per unit of time.
+pub fn wait(edit rng: Rng) -> F64 { -(1.0 - rng.float()).ln() }

@@ -1,0 +1,51 @@
+import ../tests/samples { at, averages, plot, regions, ring }
+
+test "the count has a Poisson distribution's mean and variance" {
+  var rng = random.new(1)
+  mean = each(0.3, 5.0, 200.0)
+  counts = List.filled_by(2000, _ => F64(poisson_count(mean, edit rng)))
+  expect averages(counts, mean)
+  expect averages(counts.map(count => (count - mean).powi(2)), mean)
+}
+
+// The share of a region that lies in a box, measured with a fine lattice.
+fn share_in(region: Region, left: F64, bottom: F64, side: F64) -> F64 {
+  var inside = 0
+  for i in 0..100 {
+    for j in 0..100 {
+      point = at(left + side * (F64(i) + 0.5) / 100.0, bottom + side * (F64(j) + 0.37) / 100.0)
+      inside += Int(region.contains(point))
+    }
+  }
+
+  F64(inside) / 10_000.0 * side * side / region.area
+}
+
+test "each part of a region gets its share of the points" {
+  var rng = random.new(2)
+  region = regions()[each(0..3)]
+  points = scatter(region, 20_000, edit rng)
+  expect points.size == 20_000 and points.all(point => region.contains(point))
+  for left in [0.0, 2.5, 5.0, 7.5] {
+    for bottom in [0.0, 2.5, 5.0, 7.5] {
+      hits = points.map(p => F64(Int(left <= p.x < left + 2.5 and bottom <= p.y < bottom + 2.5)))
+      expect averages(hits, share_in(region, left, bottom, 2.5))
+    }
+  }
+}
+
+test "a sliver that fills a billionth of its box is drawn in at once" {
+  var rng = random.new(3)
+  sliver = Region.polygon(ring([(0, 0), (1, 0), (1_000_000_000, 1_000_000_000)]))
+  points = scatter(sliver, 1000, edit rng)
+  expect points.all(point => sliver.contains(point))
+  expect averages(points.map(point => point.y), 1e9 / 3.0)
+}
+
+test "a density is checked" {
+  var rng = random.new(4)
+  expect draw(plot(), 0.0, edit rng) == []
+  expect draw(plot(), -1.0, edit rng) fails :negative("density")
+  expect draw(plot(), F64.nan(), edit rng) fails :not_finite("density")
+  expect draw(plot(), each(1e20, 1e308), edit rng) fails :too_many_points
+}
