@@ -7,11 +7,16 @@ import random
 import ./geometry/point
 import ./geometry/region
 import ./models/chance
+import ./models/clusters
 import ./problem
 
 pub type Point = point.Point
 pub type Bounds = point.Bounds
 pub type Region = region.Region
+pub type Clusters = clusters.Clusters
+pub type Spread = clusters.Spread
+pub type Families = clusters.Families
+pub type Offspring = clusters.Offspring
 pub type Problem = problem.Problem
 
 // Draws points that take no notice of each other (a Poisson process). `density` is their mean
@@ -25,4 +30,11 @@ pub fn draw_independent(region: Region, density: F64, seed: Int) -> List<Point> 
 pub fn draw_exactly(region: Region, count: Size, seed: Int) -> List<Point> {
   var rng = random.new(seed)
   chance.scatter(region, count, edit rng)
+}
+
+// Draws offspring gathered around hidden parents. Parents beyond the border, however far, send
+// their share of offspring into the region.
+pub fn draw_clustered(region: Region, model: Clusters, seed: Int) -> Families fails Problem {
+  var rng = random.new(seed)
+  clusters.draw(region, model, edit rng)
 }

@@ -11,4 +11,8 @@ test "a seed repeats its pattern, and another seed doesn't" {
   expect draw_independent(park(), 1.0, 7) != draw_independent(park(), 1.0, 8)
   expect draw_exactly(park(), 9, 7) == draw_exactly(park(), 9, 7)
   expect draw_exactly(park(), 9, 7) != draw_exactly(park(), 9, 8)
+
+  groves = Clusters { parent_density: 0.1, mean_offspring: 5.0, spread: :gaussian(1.0) }
+  expect draw_clustered(park(), groves, 7) == draw_clustered(park(), groves, 7)
+  expect draw_clustered(park(), groves, 7) != draw_clustered(park(), groves, 8)
 }

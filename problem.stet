@@ -18,7 +18,7 @@ pub Problem is Shown {
       :negative(name) => "{name} can't be negative"
       :too_many_points => "the model calls for more points than a list can hold"
       :no_area => "the region has no area"
-      :region_too_large => "the region is too large for its distances to be computed"
+      :region_too_large => "the region, or the model's reach beyond it, is too large to measure"
       :too_few_corners => "an outline or a hole needs at least 3 corners"
       :tangled_polygon => "the polygon's edges cross, or a hole isn't within the rest of it"
     }

@@ -1,0 +1,95 @@
+// Offspring gathered around hidden parents (a Neyman-Scott process).
+
+import random { Rng }
+import ../geometry/point { Point, check_bounds, random_in_disc }
+import ../geometry/region { Region }
+import ../problem { Problem, check_count, check_not_negative, check_positive }
+import ./chance
+
+// How offspring lie around their parent. `gaussian` holds the standard deviation along each axis (a
+// Thomas process), and `disc` the radius within which they lie evenly (a Matérn cluster process).
+pub type Spread = gaussian(F64) | disc(F64)
+
+pub data Clusters {
+  parent_density: F64,  // The mean number of parents per unit of area.
+  mean_offspring: F64,  // Each parent has a Poisson number of offspring, with this mean.
+  spread: Spread,
+}
+
+// `parent` is an index into the pattern's `parents`.
+pub data Offspring { point: Point, parent: Size }
+
+// `parents` has each parent with any offspring in the region. It may itself be beyond the border.
+pub data Families { offspring: List<Offspring>, parents: List<Point> }
+
+// Returns the pattern as an observer would see it, without its parents.
+pub fn Families.points(self) -> List<Point> { @offspring.map(child => child.point) }
+
+// Parents cover the whole plane, and any margin around the region would cut some of them off. So
+// this works backward from the offspring, which is exact.
+//
+// Say that each parent has offspring at random times from 0 to `mean_offspring`. A family that
+// reaches the region has exactly one member that was the first to land in it. This proposes such
+// members at the density of all offspring, and gives each a parent and a time of birth. If an elder
+// sibling also lands in the region, it wasn't the first, and the family is dropped.
+pub fn draw(region: Region, model: Clusters, edit rng: Rng) -> Families fails Problem {
+  check_model(region, model)
+  var families = Families { offspring: [], parents: [] }
+  density = model.parent_density * model.mean_offspring
+  for _ in 0..chance.poisson_count(density * region.area, edit rng) {
+    first = region.random_point(edit rng)
+
+    // A spread is symmetric, so a parent lies around its child as the child does around it.
+    parent = random_near(first, model.spread, edit rng)
+    born = model.mean_offspring * rng.float()
+    if next_inside(region, parent, model.spread, born, edit rng) is not none { continue }
+
+    index = families.parents.size
+    families.parents.push(parent)
+    families.offspring.push(Offspring { point: first, parent: index })
+    var time_left = model.mean_offspring - born
+    while next_inside(region, parent, model.spread, time_left, edit rng) is some(birth) {
+      families.offspring.push(Offspring { point: birth.point, parent: index })
+      time_left = birth.time_left
+    }
+  }
+
+  families
+}
+
+type Birth { point: Point, time_left: F64 }
+
+// Gives a parent offspring until one lands in the region, or returns none if the time runs out.
+fn next_inside(region: Region, parent: Point, spread: Spread, time: F64, edit rng: Rng) -> Birth? {
+  var time_left = time - chance.wait(edit rng)
+  while time_left > 0.0 {
+    point = random_near(parent, spread, edit rng)
+    if region.contains(point) { return Birth { point, time_left } }
+    time_left -= chance.wait(edit rng)
+  }
+
+  none
+}
+
+fn random_near(center: Point, spread: Spread, edit rng: Rng) -> Point {
+  match spread {
+    :disc(radius) => random_in_disc(center, radius, edit rng)
+    :gaussian(deviation) => {
+      x = center.x + deviation * rng.normal()
+      y = center.y + deviation * rng.normal()
+      Point { x, y }
+    }
+  }
+}
+
+fn check_model(region: Region, model: Clusters) fails Problem {
+  check_not_negative("parent_density", model.parent_density)
+  check_not_negative("mean_offspring", model.mean_offspring)
+  check_count(model.mean_offspring)
+  scale = match model.spread {
+    :gaussian(length) | :disc(length) => length
+  }
+
+  check_positive("spread", scale)
+  check_bounds(region.bounds.widened(scale))
+}

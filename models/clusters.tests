@@ -1,0 +1,90 @@
+import ../tests/samples { at, averages, mean, park, plot, regions }
+
+fn sample(region: Region, model: Clusters, seed: Int) -> Families {
+  var rng = random.new(seed)
+  draw(region, model, edit rng)
+}
+
+fn model_of(spread: Spread) -> Clusters {
+  Clusters { parent_density: 0.1, mean_offspring: 6.0, spread }
+}
+
+test "each point is inside the region and within reach of the parent that it names" (seed: Int) {
+  region = regions()[each(0..3)]
+  families = sample(region, model_of(:disc(1.5)), seed)
+  for child in families.offspring {
+    expect region.contains(child.point)
+    expect child.point.distance_to(families.parents[child.parent]) <= 1.5 + 1e-12
+  }
+
+  expect Set.of(families.offspring.map(child => child.parent)).size == families.parents.size
+}
+
+test "a Gaussian spread has its standard deviation" {
+  families = sample(Region.rectangle(0.0, 0.0, 100.0, 100.0), model_of(:gaussian(0.2)), 1)
+  across = families.offspring.map(child => child.point.x - families.parents[child.parent].x)
+  up = families.offspring.map(child => child.point.y - families.parents[child.parent].y)
+  offsets = each(across, up)
+  expect averages(offsets, 0.0) and averages(offsets.map(offset => offset * offset), 0.04)
+}
+
+test "the border is as dense as the middle, however far offspring spread" {
+  model = model_of(each(:disc(3.0), :gaussian(2.0), :gaussian(1e6)))
+  patterns = List.filled_by(1000, seed => sample(plot(), model, seed).points())
+  expect averages(patterns.map(points => F64(points.size)), 60.0)
+  expect averages(patterns.map(points => F64(points.count(p => p.x < 1.0 and p.y < 1.0))), 0.6)
+}
+
+// The textbook way: parents in a much larger box, each with all of its offspring.
+fn plain_sample(region: Region, model: Clusters, seed: Int) -> Families {
+  var rng = random.stream(seed, 1), families = Families { offspring: [], parents: [] }
+  surroundings = Region.rectangle(-8.0, -8.0, 18.0, 18.0)
+  for parent in chance.draw(surroundings, model.parent_density, edit rng) {
+    before = families.offspring.size
+    for _ in 0..chance.poisson_count(model.mean_offspring, edit rng) {
+      point = match model.spread {
+        :gaussian(sigma) => at(parent.x + sigma * rng.normal(), parent.y + sigma * rng.normal())
+        :disc(radius) => Region.disc(parent, radius).random_point(edit rng)
+      }
+
+      if region.contains(point) {
+        families.offspring.push(Offspring { point, parent: families.parents.size })
+      }
+    }
+
+    if families.offspring.size > before { families.parents.push(parent) }
+  }
+
+  families
+}
+
+fn summary(region: Region, families: Families) -> List<F64> {
+  points = families.points()
+  [
+    F64(points.size),
+    F64(families.parents.size),
+    F64(families.parents.count(parent => not region.contains(parent))),
+    F64(points.sum(a => points.count(b => a.distance_to(b) < 1.0))),
+  ]
+}
+
+test "it agrees with the textbook way on points, parents, outside parents and close pairs" {
+  (region, model) = (park(), model_of(each(:disc(2.0), :gaussian(1.0))))
+  ours = List.filled_by(1000, seed => summary(region, sample(region, model, seed)))
+  plain = List.filled_by(1000, seed => summary(region, plain_sample(region, model, seed)))
+  expect mean(ours.map(row => row[2])) > 1.0
+  for column in 0..4 {
+    expect averages(List.filled_by(1000, i => ours[i][column] - plain[i][column]), 0.0)
+  }
+}
+
+test "a model is checked" {
+  model = model_of(:disc(1.0))
+  expect sample(plot(), Clusters { ..model, mean_offspring: 0.0 }, 1).parents == []
+  expect sample(plot(), Clusters { ..model, mean_offspring: -1.0 }, 1) fails :negative(_)
+  expect sample(plot(), Clusters { ..model, parent_density: -1.0 }, 1) fails :negative(_)
+  expect sample(plot(), Clusters { ..model, parent_density: 1e300 }, 1) fails :too_many_points
+  expect sample(plot(), model_of(:disc(0.0)), 1) fails :not_positive("spread")
+  expect sample(plot(), model_of(:gaussian(F64.nan())), 1) fails :not_finite("spread")
+  expect sample(plot(), model_of(:gaussian(1e300)), 1) fails :region_too_large
+}
