@@ -8,6 +8,7 @@ import ./geometry/point
 import ./geometry/region
 import ./models/chance
 import ./models/clusters
+import ./models/spacing
 import ./problem
 
 pub type Point = point.Point
@@ -17,6 +18,9 @@ pub type Clusters = clusters.Clusters
 pub type Spread = clusters.Spread
 pub type Families = clusters.Families
 pub type Offspring = clusters.Offspring
+pub type Spacing = spacing.Spacing
+pub type Repulsion = spacing.Repulsion
+pub type Effort = spacing.Effort
 pub type Problem = problem.Problem
 
 // Draws points that take no notice of each other (a Poisson process). `density` is their mean
@@ -37,4 +41,16 @@ pub fn draw_exactly(region: Region, count: Size, seed: Int) -> List<Point> {
 pub fn draw_clustered(region: Region, model: Clusters, seed: Int) -> Families fails Problem {
   var rng = random.new(seed)
   clusters.draw(region, model, edit rng)
+}
+
+// Draws points that discourage close neighbors. Points beyond the border push on those inside it.
+// The result isn't in a random order, so shuffle it before you take a part of it.
+pub fn draw_spaced(
+  region: Region,
+  model: Spacing,
+  seed: Int,
+  effort: Effort = Effort {},
+) -> List<Point> fails Problem {
+  var rng = random.new(seed)
+  spacing.draw(region, model, effort, edit rng)
 }

@@ -15,4 +15,8 @@ test "a seed repeats its pattern, and another seed doesn't" {
   groves = Clusters { parent_density: 0.1, mean_offspring: 5.0, spread: :gaussian(1.0) }
   expect draw_clustered(park(), groves, 7) == draw_clustered(park(), groves, 7)
   expect draw_clustered(park(), groves, 7) != draw_clustered(park(), groves, 8)
+
+  orchard = Spacing { activity: 1.0, min_distance: 1.0 }
+  expect draw_spaced(park(), orchard, 7) == draw_spaced(park(), orchard, 7)
+  expect draw_spaced(park(), orchard, 7) != draw_spaced(park(), orchard, 8)
 }

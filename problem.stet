@@ -9,6 +9,7 @@ pub type Problem =
   | region_too_large
   | too_few_corners
   | tangled_polygon
+  | factor_above_one
 
 pub Problem is Shown {
   fn text(self) -> Text {
@@ -21,6 +22,7 @@ pub Problem is Shown {
       :region_too_large => "the region, or the model's reach beyond it, is too large to measure"
       :too_few_corners => "an outline or a hole needs at least 3 corners"
       :tangled_polygon => "the polygon's edges cross, or a hole isn't within the rest of it"
+      :factor_above_one => "a repulsion's factor can't be more than 1"
     }
   }
 }

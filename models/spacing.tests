@@ -1,0 +1,108 @@
+import ../geometry/point { Bounds }
+import ../tests/samples { averages, mean, plot, regions }
+import ./chance
+
+fn sample(region: Region, model: Spacing, seed: Int, effort: Effort = Effort {}) -> List<Point> {
+  var rng = random.new(seed)
+  draw(region, model, effort, edit rng)
+}
+
+fn close_pairs(points: [Point], limit: F64) -> Int {
+  var pairs = 0
+  for i, a in points {
+    pairs += points[..i].count(b => (a.x - b.x).hypot(a.y - b.y) < limit)
+  }
+
+  pairs
+}
+
+test "points are inside and apart, however crowded" (seed: Int, shape: u8, size: u8, power: u8) {
+  region = regions()[Int(shape) % 3]
+  min_distance = 1.0 + F64(size) / 20.0
+  model = Spacing {
+    activity: F64(10).powi(Int(power) % 8 - 1),
+    min_distance,
+    repulsion: if seed % 2 == 0 { Repulsion { range: 2.0, factor: 0.5 } } else { none },
+  }
+
+  points = sample(region, model, seed, Effort { sweeps: 3, margin: 1.0 })
+  expect points.all(point => region.contains(point))
+  expect close_pairs(points, min_distance) == 0
+}
+
+test "a factor of 0 is a hard minimum too" {
+  model = Spacing { activity: 5.0, repulsion: Repulsion { range: 1.0, factor: 0.0 } }
+  points = sample(plot(), model, 1)
+  expect points.size > 30 and close_pairs(points, 1.0) == 0
+}
+
+test "with no repulsion, the count is Poisson" {
+  counts = List.filled_by(300, seed => F64(sample(plot(), Spacing { activity: 0.1 }, seed).size))
+  expect averages(counts, 10.0) and averages(counts.map(count => (count - 10.0).powi(2)), 10.0)
+}
+
+// The model's definition, with nothing beyond the border: draw independent points, and keep the
+// whole pattern with a chance of `factor` for each close pair.
+fn sample_by_rejection(region: Region, model: Spacing, seed: Int) -> List<Point> {
+  repulsion = model.repulsion else panic("the model has a repulsion")
+  var rng = random.stream(seed, 1)
+  loop {
+    points = chance.draw(region, model.activity, edit rng)
+    if close_pairs(points, model.min_distance) > 0 { continue }
+    if rng.float() < repulsion.factor.powi(close_pairs(points, repulsion.range)) { return points }
+  }
+}
+
+test "it agrees with the model's definition on points and close pairs" {
+  repulsion = Repulsion { range: 2.0, factor: 0.5 }
+  model = Spacing { activity: 0.12, min_distance: each(0.0, 0.8), repulsion }
+  var extra_points = List<F64>(), extra_pairs = List<F64>()
+  for seed in 0..1000 {
+    ours = sample(plot(), model, seed, Effort { sweeps: 40, margin: 0.0 })
+    plain = sample_by_rejection(plot(), model, seed)
+    extra_points.push(F64(ours.size - plain.size))
+    extra_pairs.push(F64(close_pairs(ours, 2.0) - close_pairs(plain, 2.0)))
+  }
+
+  expect averages(extra_points, 0.0) and averages(extra_pairs, 0.0)
+}
+
+// Scaled particle theory gives the activity at which hard discs cover a given share of the plane.
+test "hard discs reach the density that physics predicts" {
+  cover = each(0.2, 0.4)
+  density = cover / (pi / 4.0)
+  activity = density / (1.0 - cover) * (cover * (3.0 - 2.0 * cover) / (1.0 - cover).powi(2)).exp()
+  field = Region.rectangle(0.0, 0.0, 40.0, 40.0)
+  model = Spacing { activity, min_distance: 1.0 }
+  densities = List.filled_by(4, seed => F64(sample(field, model, seed).size) / field.area)
+  expect mean(densities).is_near(density, 0.03 * density)
+}
+
+// For each of several patterns, how much denser the strip along the border is than the rest.
+fn border_excesses(margin: F64) -> List<F64> {
+  middle = Bounds { left: 0.3, bottom: 0.3, right: 9.7, top: 9.7 }
+  model = Spacing { activity: 2.0, min_distance: 1.0 }
+  List.filled_by(100, seed => {
+    points = sample(plot(), model, seed, Effort { sweeps: 40, margin })
+    inner = points.count(point => middle.contains(point))
+    F64(points.size - inner) / (100.0 - middle.area()) - F64(inner) / middle.area()
+  })
+}
+
+test "the margin keeps points from crowding along the border" {
+  expect averages(border_excesses(Effort {}.margin), 0.0)
+  expect mean(border_excesses(0.0)) > 0.1
+}
+
+test "a model is checked" {
+  expect sample(plot(), Spacing { activity: 0.0, min_distance: 1.0 }, 1) == []
+  expect sample(plot(), Spacing { activity: -1.0 }, 1) fails :negative("activity")
+  expect sample(plot(), Spacing { activity: 1e300 }, 1) fails :too_many_points
+  expect sample(plot(), Spacing { activity: 1.0, min_distance: F64.nan() }, 1) fails :not_finite(_)
+  expect sample(plot(), Spacing { activity: 1.0, min_distance: 1e300 }, 1) fails :region_too_large
+  expect sample(plot(), Spacing { activity: 1.0 }, 1, Effort { sweeps: 0 }) fails :not_positive(_)
+  expect sample(plot(), Spacing { activity: 1.0 }, 1, Effort { margin: -1.0 }) fails :negative(_)
+
+  attraction = Repulsion { range: 1.0, factor: 1.1 }
+  expect sample(plot(), Spacing { activity: 1.0, repulsion: attraction }, 1) fails :factor_above_one
+}
