@@ -3,8 +3,9 @@
 import math { pi }
 import random { Rng }
 import ../problem { Problem, check_finite, check_positive }
+import ./border { Border, RoundBorder, StraightBorder }
 import ./point { Bounds, Point, check_bounds, check_point, random_in_bounds, random_in_disc }
-import ./polygon { Polygon }
+import ./polygon { Edge, Polygon }
 
 type Shape = rectangle | disc(Disc) | polygon(Polygon)
 type Disc { center: Point, radius: F64 }
@@ -59,4 +60,27 @@ pub fn Region.random_point(self, edit rng: Rng) -> Point {
     // Once in a long while, rounding puts a point just over the border.
     if @contains(point) { return point }
   }
+}
+
+// Returns the border as it's seen from a point of the region, as far as `reach`.
+pub fn border_near(region: Region, center: Point, reach: F64) -> Border {
+  match region.shape {
+    :rectangle => :straight(StraightBorder.new(edges_of(region.bounds), center, reach))
+    :disc(disc) =>
+      :round(RoundBorder { offset: center.distance_to(disc.center), radius: disc.radius })
+    :polygon(polygon) => :straight(StraightBorder.new(polygon.edges, center, reach))
+  }
+}
+
+fn edges_of(bounds: Bounds) -> [Edge; 4] {
+  a = Point { x: bounds.left, y: bounds.bottom }
+  b = Point { x: bounds.right, y: bounds.bottom }
+  c = Point { x: bounds.right, y: bounds.top }
+  d = Point { x: bounds.left, y: bounds.top }
+  [
+    Edge { from: a, to: b },
+    Edge { from: b, to: c },
+    Edge { from: c, to: d },
+    Edge { from: d, to: a },
+  ]
 }
