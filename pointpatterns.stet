@@ -4,6 +4,7 @@
 pub module
 
 import random
+import ./analysis/ripley
 import ./geometry/point
 import ./geometry/region
 import ./models/chance
@@ -53,4 +54,17 @@ pub fn draw_spaced(
 ) -> List<Point> fails Problem {
   var rng = random.new(seed)
   spacing.draw(region, model, effort, edit rng)
+}
+
+// Returns Ripley's K at each distance, corrected for the neighbors that are beyond the border. For
+// independent points it's about pi * distance^2. Clumping raises it, and spacing lowers it.
+pub fn ripley_k(region: Region, points: [Point], distances: [F64]) -> List<F64> fails Problem {
+  ripley.check_pattern(region, points)
+  ripley.check_distances(distances)
+  ripley.curve(region, points, distances)
+}
+
+// Returns 50 distances that suit a pattern of `count` points.
+pub fn default_distances(region: Region, count: Size) -> List<F64> {
+  ripley.default_distances(region, count)
 }

@@ -10,6 +10,10 @@ pub type Problem =
   | too_few_corners
   | tangled_polygon
   | factor_above_one
+  | too_few_points
+  | point_outside(Int)
+  | no_distances
+  | distances_out_of_order
 
 pub Problem is Shown {
   fn text(self) -> Text {
@@ -23,6 +27,10 @@ pub Problem is Shown {
       :too_few_corners => "an outline or a hole needs at least 3 corners"
       :tangled_polygon => "the polygon's edges cross, or a hole isn't within the rest of it"
       :factor_above_one => "a repulsion's factor can't be more than 1"
+      :too_few_points => "a pattern needs at least 2 points to have neighbors"
+      :point_outside(index) => "the point at index {index} isn't in the region"
+      :no_distances => "there has to be at least one distance"
+      :distances_out_of_order => "each distance has to be more than the one before it"
     }
   }
 }

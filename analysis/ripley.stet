@@ -1,0 +1,72 @@
+// Ripley's K: the mean number of neighbors within a distance, divided by the density of points.
+
+import math { pi }
+import ../geometry/grid { Grid }
+import ../geometry/point { Point }
+import ../geometry/region { Region, border_near }
+import ../problem { Problem, check_not_negative }
+
+// A neighbor stands in for at most 100. Otherwise one pair in opposite corners would make K
+// infinite.
+const least_share = 0.01
+
+const default_steps = 50
+
+// Returns K at each distance. The arguments have to pass `check_pattern` and `check_distances`.
+//
+// This uses Ripley's isotropic correction: if only half of the circle through a neighbor is in the
+// region, that neighbor stands in for two.
+pub fn curve(region: Region, points: [Point], distances: [F64]) -> List<F64> {
+  require points.size >= 2, distances.size >= 1
+
+  reach = distances[distances.size - 1]
+  var grid = Grid.new(region.bounds, F64(points.size), reach / 2.0)
+  for point in points { grid.cells[grid.cell_of(point)].push(point) }
+
+  // Each pair is added at the first distance that takes it in.
+  var added = List.filled(distances.size, 0.0)
+  for cell in grid.cells {
+    for center in cell {
+      border = border_near(region, center, reach)
+      grid.each_distance(center, reach, distance => {
+        step = distances.partition_point(limit => limit < distance)
+        added[step] += 1.0 / max(border.share_inside(distance), least_share)
+      })
+
+      added[0] -= 1.0  // The point found itself too.
+    }
+  }
+
+  pairs = F64(points.size) * F64(points.size - 1)
+  var values = List<F64>(), total = 0.0
+  for weight in added {
+    total += weight
+    values.push(total / pairs * region.area)
+  }
+
+  values
+}
+
+// Returns even steps up to a quarter of the region's width, or less if a point would have over
+// 1,000 neighbors by then. They mustn't depend on where the points are, or the test wouldn't be
+// exact.
+pub fn default_distances(region: Region, count: Size) -> List<F64> {
+  width = min(region.area.sqrt(), min(region.bounds.width(), region.bounds.height()))
+  reach = min(width / 4.0, (region.area / F64(count)).sqrt() * (1000.0 / pi).sqrt())
+  List.filled_by(default_steps, step => reach * F64(step + 1) / F64(default_steps))
+}
+
+pub fn check_pattern(region: Region, points: [Point]) fails Problem {
+  if points.size < 2 { fail :too_few_points }
+  if points.find_where(point => not region.contains(point)) is some(index) {
+    fail :point_outside(index)
+  }
+}
+
+pub fn check_distances(distances: [F64]) fails Problem {
+  if distances.is_empty() { fail :no_distances }
+  for i, distance in distances {
+    check_not_negative("a distance", distance)
+    if i > 0 and distance <= distances[i - 1] { fail :distances_out_of_order }
+  }
+}

@@ -1,0 +1,62 @@
+import random
+import ../models/chance
+import ../tests/samples { at, averages, plot, regions }
+
+test "a neighbor counts from its own distance on" {
+  points = [at(4.0, 5.0), at(5.0, 5.0), at(5.0, 7.0)]
+  expect curve(plot(), points, [0.5, 1.0, 2.0, 2.5]).map(k => k.round_to(9))
+    == [0.0, 33.333333333, 66.666666667, 100.0]
+}
+
+test "points in the same place are neighbors at any distance" {
+  expect curve(plot(), [at(0.0, 0.0), at(0.0, 0.0)], [0.0, 1.0]) == [100.0, 100.0]
+}
+
+test "a neighbor along the border stands in for those beyond it" {
+  // A quarter of the circle around the first point is inside, and half of the second's.
+  expect curve(plot(), [at(0.0, 0.0), at(1.0, 0.0)], [1.0])[0].is_near(100.0 * 6.0 / 2.0, 1e-9)
+}
+
+test "points in opposite corners give a finite K" {
+  expect curve(plot(), [at(0.0, 0.0), at(10.0, 10.0)], [1e308]) == [10_000.0]
+}
+
+fn plain_k(region: Region, points: [Point], limit: F64) -> F64 {
+  var total = 0.0
+  for i, a in points {
+    for j, b in points {
+      distance = (a.x - b.x).hypot(a.y - b.y)
+      if i != j and distance <= limit {
+        total += 1.0 / border_near(region, a, 100.0).share_inside(distance)
+      }
+    }
+  }
+
+  region.area * total / F64(points.size * (points.size - 1))
+}
+
+test "it agrees with adding up every pair" (seed: Int) {
+  var rng = random.new(seed)
+  region = regions()[rng.below(3)]
+  count = rng.between(2, 30)
+  points = chance.scatter(region, count, edit rng)
+  reach = 0.1 + 4.0 * rng.float()
+  distances = [reach / 3.0, reach / 2.0, reach]
+  for i, k in curve(region, points, distances) {
+    expect k.is_near(plain_k(region, points, distances[i]), 1e-9)
+  }
+}
+
+test "for independent points, K averages the area of a circle in a region of any shape" {
+  var rng = random.new(1)
+  region = regions()[each(0..3)]
+  distances = [0.5, 2.0, 4.0]
+  curves = List.filled_by(1000, _ => curve(region, chance.scatter(region, 20, edit rng), distances))
+  for i, distance in distances {
+    expect averages(curves.map(values => values[i]), pi * distance * distance)
+  }
+}
+
+expect default_distances(plot(), 100).size == 50
+expect default_distances(plot(), 100)[49] == 2.5
+expect default_distances(plot(), 1_000_000)[49].is_near(0.178, 0.001)
