@@ -12,6 +12,6 @@
 3. No two points are ever closer than the hard minimum distance that I set.
 4. A pattern looks the same at the border as in the middle.
 5. The verdict comes from my pattern's exact rank among the simulations, over all distances
-   together, and a tie never helps it toward significance.
+   together, and a simulation that ties with it counts against significance.
 6. A pattern that is mere chance is called significant no more often than the level that I chose.
 7. The same seed gives me the same pattern and the same verdict.
