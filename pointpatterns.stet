@@ -4,7 +4,9 @@
 pub module
 
 import random
+import ./analysis/ranking
 import ./analysis/ripley
+import ./analysis/verdict
 import ./geometry/point
 import ./geometry/region
 import ./models/chance
@@ -22,6 +24,11 @@ pub type Offspring = clusters.Offspring
 pub type Spacing = spacing.Spacing
 pub type Repulsion = spacing.Repulsion
 pub type Effort = spacing.Effort
+pub type Side = ranking.Side
+pub type Report = verdict.Report
+pub type Scale = verdict.Scale
+pub type Step = verdict.Step
+pub type Departure = verdict.Departure
 pub type Problem = problem.Problem
 
 // Draws points that take no notice of each other (a Poisson process). `density` is their mean
@@ -67,4 +74,16 @@ pub fn ripley_k(region: Region, points: [Point], distances: [F64]) -> List<F64> 
 // Returns 50 distances that suit a pattern of `count` points.
 pub fn default_distances(region: Region, count: Size) -> List<F64> {
   ripley.default_distances(region, count)
+}
+
+// Ranks an observed curve among simulated ones, such as the K of patterns from a model of your own.
+// Each curve has a value for each distance, and a high value counts as clumped.
+pub fn compare_curves(
+  distances: [F64],
+  observed: [F64],
+  simulated: [List<F64>],
+  level: F64 = 0.05,
+  side: Side = :either,
+) -> Report fails Problem {
+  verdict.judge(distances, observed, simulated, level, side)
 }

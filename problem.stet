@@ -14,6 +14,9 @@ pub type Problem =
   | point_outside(Int)
   | no_distances
   | distances_out_of_order
+  | level_out_of_range
+  | too_few_simulations
+  | wrong_curve_size
 
 pub Problem is Shown {
   fn text(self) -> Text {
@@ -31,6 +34,10 @@ pub Problem is Shown {
       :point_outside(index) => "the point at index {index} isn't in the region"
       :no_distances => "there has to be at least one distance"
       :distances_out_of_order => "each distance has to be more than the one before it"
+      :level_out_of_range => "the level has to be between 0 and 1"
+      :too_few_simulations =>
+        "with so few simulations, no pattern could be significant at this level"
+      :wrong_curve_size => "each curve needs one value for each distance"
     }
   }
 }
