@@ -3,6 +3,7 @@
 
 pub module
 
+import parallel
 import random
 import ./analysis/ranking
 import ./analysis/ripley
@@ -74,6 +75,33 @@ pub fn ripley_k(region: Region, points: [Point], distances: [F64]) -> List<F64> 
 // Returns 50 distances that suit a pattern of `count` points.
 pub fn default_distances(region: Region, count: Size) -> List<F64> {
   ripley.default_distances(region, count)
+}
+
+pub data TestOptions {
+  simulations: Int = 999,
+  level: F64 = 0.05,  // How often a pattern that is mere chance may be called significant.
+  side: Side = :either,
+  // Choose these before you look. `default_distances` is the default.
+  distances: List<F64>? = none,
+}
+
+// Tests a pattern against chance, which is as many points scattered independently over the region.
+pub fn test_pattern(
+  region: Region,
+  points: [Point],
+  seed: Int,
+  options: TestOptions = TestOptions {},
+) -> Report fails Problem {
+  verdict.check_level(options.level, options.simulations)
+  distances = options.distances else default_distances(region, points.size)
+  observed = ripley_k(region, points, distances)
+  simulated = parallel.filled_by(options.simulations, i => {
+    // Stream 0 is left out, since a pattern that was drawn with this seed came from it.
+    var rng = random.stream(seed, i + 1)
+    ripley.curve(region, chance.scatter(region, points.size, edit rng), distances)
+  })
+
+  compare_curves(distances, observed, simulated, options.level, options.side)
 }
 
 // Ranks an observed curve among simulated ones, such as the K of patterns from a model of your own.

@@ -45,3 +45,69 @@ test "a Thomas process has the K that theory gives it" {
 
   expect averages(estimates, pi * distance * distance + (1.0 - (-distance * distance).exp()) / 0.2)
 }
+
+test "clusters stand out as clumped" {
+  model = Clusters { parent_density: 0.2, mean_offspring: 6.0, spread: :gaussian(0.3) }
+  region = regions()[each(0..3)]
+  points = draw_clustered(region, model, 1).points()
+  report = test_pattern(region, points, 2, TestOptions { simulations: 199 })
+  expect report.rank == 1 and report.p_value == 0.005 and report.is_significant
+  expect report.scales.any(scale => scale.departure == :clumped and scale.from < 0.6 < scale.to)
+  expect not test_pattern(region, points, 2, TestOptions {
+    simulations: 199,
+    side: :spaced,
+  }).is_significant
+}
+
+test "a hard minimum stands out as spaced, from below that distance to a little above it" {
+  points = draw_spaced(plot(), Spacing { activity: 3.0, min_distance: 0.6 }, 1)
+  report = test_pattern(plot(), points, 2, TestOptions { simulations: 199 })
+
+  // K is a running total, so the missing pairs can still show further out.
+  expect report.scales.all(scale => scale.departure == :spaced)
+  scale = report.scales[0]
+  expect scale.from < 0.5 and 0.6 <= scale.to < 1.2
+}
+
+test "pairs on a lattice are clumped up close, then spaced, then clumped at the lattice's step" {
+  points = List.filled_by(
+    50,
+    i => at(1.0 + 2.0 * F64(i / 10) + 0.05 * F64(i % 2), 1.0 + 2.0 * F64(i / 2 % 5)),
+  )
+  report = test_pattern(plot(), points, 1)
+  expect report.scales.map(scale => scale.departure) == [:clumped, :spaced, :clumped]
+  expect report.scales[0].from <= 0.1 and 2.0 <= report.scales[2].from <= 2.05
+}
+
+test "chance is called significant as often as the level says" {
+  options = TestOptions { simulations: 19, level: 0.1, side: each(Side.all) }
+  alarms = List.filled_by(600, seed => {
+    F64(Int(test_pattern(park(), draw_exactly(park(), 20, seed), seed, options).is_significant))
+  })
+
+  expect averages(alarms, 0.1)
+}
+
+test "a pattern whose K ties with every simulation has a p-value of 1" {
+  options = TestOptions { distances: [1e-6] }
+  expect test_pattern(plot(), [at(1.0, 1.0), at(2.0, 2.0)], 1, options).p_value == 1.0
+}
+
+test "a seed repeats its verdict, and no simulation repeats the pattern of that seed" {
+  points = draw_exactly(plot(), 30, 5)
+  options = TestOptions { simulations: 1, level: 0.5 }
+  report = test_pattern(plot(), points, 5, options)
+  expect report == test_pattern(plot(), points, 5, options)
+  expect report.steps.any(step => step.low != step.observed or step.high != step.observed)
+}
+
+test "a test refuses what it can't judge" {
+  pair = [at(1.0, 1.0), at(2.0, 1.0)]
+  expect test_pattern(plot(), pair[..each(0, 1)], 1) fails :too_few_points
+  expect test_pattern(plot(), pair + [at(11.0, 1.0)], 1) fails :point_outside(2)
+  expect test_pattern(plot(), pair, 1, TestOptions {
+    simulations: each(-1, 0, 18),
+  }) fails :too_few_simulations
+
+  expect test_pattern(plot(), pair, 1, TestOptions { distances: [] }) fails :no_distances
+}
