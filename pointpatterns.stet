@@ -35,12 +35,18 @@ pub type Problem = problem.Problem
 // Draws points that take no notice of each other (a Poisson process). `density` is their mean
 // number per unit of area.
 pub fn draw_independent(region: Region, density: F64, seed: Int) -> List<Point> fails Problem {
+  claim if succeeds {
+    every point in result { region.contains(point) }
+  }
+
   var rng = random.new(seed)
   chance.draw(region, density, edit rng)
 }
 
 // Draws exactly `count` points that take no notice of each other.
 pub fn draw_exactly(region: Region, count: Size, seed: Int) -> List<Point> {
+  claim result.size == count and every point in result { region.contains(point) }
+
   var rng = random.new(seed)
   chance.scatter(region, count, edit rng)
 }
@@ -48,6 +54,16 @@ pub fn draw_exactly(region: Region, count: Size, seed: Int) -> List<Point> {
 // Draws offspring gathered around hidden parents. Parents beyond the border, however far, send
 // their share of offspring into the region.
 pub fn draw_clustered(region: Region, model: Clusters, seed: Int) -> Families fails Problem {
+  claim if succeeds {
+    every point in result.points() { region.contains(point) }
+  }
+
+  claim if succeeds {
+    every child in result.offspring {
+      region.contains(child.point) and child.parent < result.parents.size
+    }
+  }
+
   var rng = random.new(seed)
   clusters.draw(region, model, edit rng)
 }
@@ -60,6 +76,10 @@ pub fn draw_spaced(
   seed: Int,
   effort: Effort = Effort {},
 ) -> List<Point> fails Problem {
+  claim if succeeds {
+    every point in result { region.contains(point) }
+  }
+
   var rng = random.new(seed)
   spacing.draw(region, model, effort, edit rng)
 }

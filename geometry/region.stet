@@ -14,6 +14,12 @@ type Disc { center: Point, radius: F64 }
 pub type Region { pub readonly bounds: Bounds, pub readonly area: F64, shape: Shape }
 
 pub fn Region.rectangle(left: F64, bottom: F64, right: F64, top: F64) -> Region fails Problem {
+  claim if succeeds {
+    every point: Point {
+      result.contains(point) == (left <= point.x <= right and bottom <= point.y <= top)
+    }
+  }
+
   check_finite("left", left)
   check_finite("bottom", bottom)
   check_finite("right", right)
@@ -24,6 +30,12 @@ pub fn Region.rectangle(left: F64, bottom: F64, right: F64, top: F64) -> Region 
 }
 
 pub fn Region.disc(center: Point, radius: F64) -> Region fails Problem {
+  claim if succeeds {
+    every point: Point {
+      if result.contains(point) { point.distance_to(center) <= radius }
+    }
+  }
+
   check_point("center", center)
   check_positive("radius", radius)
   middle = Bounds { left: center.x, bottom: center.y, right: center.x, top: center.y }
@@ -50,6 +62,8 @@ pub fn Region.contains(self, point: Point) -> Bool {
 
 // Returns a point that's equally likely to be anywhere in the region.
 pub fn Region.random_point(self, edit rng: Rng) -> Point {
+  claim @contains(result)
+
   loop {
     point = match @shape {
       :rectangle => random_in_bounds(@bounds, edit rng)

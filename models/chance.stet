@@ -7,6 +7,8 @@ import ../problem { Problem, check_count, check_not_negative }
 
 // Returns exactly `count` points, each equally likely to be anywhere in the region.
 pub fn scatter(region: Region, count: Size, edit rng: Rng) -> List<Point> {
+  claim result.size == count and every point in result { region.contains(point) }
+
   var points = List<Point>()
   for _ in 0..count { points.push(region.random_point(edit rng)) }
   points

@@ -33,6 +33,8 @@ pub fn Families.points(self) -> List<Point> { @offspring.map(child => child.poin
 // members at the density of all offspring, and gives each a parent and a time of birth. If an elder
 // sibling also lands in the region, it wasn't the first, and the family is dropped.
 pub fn draw(region: Region, model: Clusters, edit rng: Rng) -> Families fails Problem {
+  claim if succeeds { is_sound(result, region) }
+
   check_model(region, model)
   var families = Families { offspring: [], parents: [] }
   density = model.parent_density * model.mean_offspring
@@ -57,10 +59,19 @@ pub fn draw(region: Region, model: Clusters, edit rng: Rng) -> Families fails Pr
   families
 }
 
+// Every point is in the region, and names one of the parents.
+pub spec fn is_sound(families: Families, region: Region) -> Bool {
+  every child in families.offspring {
+    region.contains(child.point) and child.parent < families.parents.size
+  }
+}
+
 type Birth { point: Point, time_left: F64 }
 
 // Gives a parent offspring until one lands in the region, or returns none if the time runs out.
 fn next_inside(region: Region, parent: Point, spread: Spread, time: F64, edit rng: Rng) -> Birth? {
+  claim if result is some(birth) { region.contains(birth.point) }
+
   var time_left = time - chance.wait(edit rng)
   while time_left > 0.0 {
     point = random_near(parent, spread, edit rng)

@@ -27,6 +27,10 @@ pub data Effort {
 // inside. The chain works on one cell at a time, which keeps a large pattern's reads in the cache.
 pub fn draw(region: Region, model: Spacing, effort: Effort, edit rng: Rng) -> List<Point>
     fails Problem {
+  claim if succeeds {
+    every point in result { region.contains(point) }
+  }
+
   check_model(model, effort)
   rules = Rules.new(model)
   bounds = region.bounds.widened(effort.margin * rules.reach)
