@@ -80,6 +80,12 @@ pub fn draw_spaced(
     every point in result { region.contains(point) }
   }
 
+  claim if succeeds {
+    every i in 0..result.size {
+      every j in 0..i { not (result[i].distance_to(result[j]) < model.min_distance) }
+    }
+  }
+
   var rng = random.new(seed)
   spacing.draw(region, model, effort, edit rng)
 }

@@ -5,6 +5,7 @@ import random { Rng }
 import ../geometry/grid { Grid }
 import ../geometry/point { Point, check_bounds, random_in_bounds }
 import ../geometry/region { Region }
+import ../geometry/separation { Direction, are_apart, check_apart, position }
 import ../problem { Problem, check_count, check_not_negative, check_positive }
 
 // Each pair that's closer than `range` makes a pattern `factor` times as likely, from 0 to 1.
@@ -23,15 +24,30 @@ pub data Effort {
   margin: F64 = 5.0,
 }
 
-// Runs a Metropolis-Hastings chain in a box around the region, and keeps the points that end up
-// inside. The chain works on one cell at a time, which keeps a large pattern's reads in the cache.
 pub fn draw(region: Region, model: Spacing, effort: Effort, edit rng: Rng) -> List<Point>
     fails Problem {
+  claim if succeeds { are_apart(result, model.min_distance) }
   claim if succeeds {
     every point in result { region.contains(point) }
   }
 
   check_model(model, effort)
+  var points = run_chain(region, model, effort, edit rng).filter(point => region.contains(point))
+
+  // The check is quickest along the region's longer side.
+  direction: Direction = if region.bounds.width() >= region.bounds.height() { :across } else { :up }
+  points.sort_with((a, b) => position(a, direction) < position(b, direction))
+  if not check_apart(points, direction, model.min_distance) {
+    panic("the chain let two points come closer than the minimum distance")
+  }
+
+  points
+}
+
+// Runs a Metropolis-Hastings chain in a box around the region, and returns all of the box's points.
+// It works on one cell at a time, which keeps a large pattern's reads in the cache.
+fn run_chain(region: Region, model: Spacing, effort: Effort, edit rng: Rng) -> List<Point>
+    fails Problem {
   rules = Rules.new(model)
   bounds = region.bounds.widened(effort.margin * rules.reach)
   check_bounds(bounds)
@@ -46,7 +62,7 @@ pub fn draw(region: Region, model: Spacing, effort: Effort, edit rng: Rng) -> Li
     }
   }
 
-  grid.cells.flatten().filter(point => region.contains(point))
+  grid.cells.flatten()
 }
 
 // A model in the form that the chain uses. Points that are `reach` or more apart don't interact.
