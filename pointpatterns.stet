@@ -139,5 +139,16 @@ pub fn compare_curves(
   level: F64 = 0.05,
   side: Side = :either,
 ) -> Report fails Problem {
+  claim if succeeds {
+    result.rank == ranking.count_as_extreme([observed] + simulated, observed, side)
+      and result.p_value == F64(result.rank) / F64(simulated.size + 1)
+      and result.is_significant == (result.p_value <= level)
+  }
+
+  // A pattern never ranks ahead of a simulation that came out just the same.
+  claim if succeeds {
+    result.rank >= 1 + simulated.count(curve => identical(curve[..], observed))
+  }
+
   verdict.judge(distances, observed, simulated, level, side)
 }

@@ -1,7 +1,7 @@
 // Compares an observed curve with simulated ones, and says whether and where it stands out.
 
 import ../problem { Problem, check_finite }
-import ./ranking { Side, Standing, overall_ranks, standings }
+import ./ranking { Side, Standing, count_as_extreme, is_table, overall_ranks, standings }
 import ./ripley { check_distances }
 
 pub type Departure = clumped | spaced
@@ -29,6 +29,12 @@ pub fn judge(
   level: F64,
   side: Side,
 ) -> Report fails Problem {
+  claim if succeeds {
+    result.rank == count_as_extreme([observed] + simulated, observed, side)
+      and result.p_value == F64(result.rank) / F64(simulated.size + 1)
+      and result.is_significant == (result.p_value <= level)
+  }
+
   check_level(level, simulated.size)
   check_distances(distances)
   var curves: List<List<F64>> = [copy observed]
@@ -64,6 +70,8 @@ pub fn check_level(level: F64, simulations: Int) fails Problem {
 }
 
 fn check_curves(curves: [List<F64>], steps: Size) fails Problem {
+  claim succeeds == is_table(curves, steps)
+
   for curve in curves {
     if curve.size != steps { fail :wrong_curve_size }
     for value in curve { check_finite("a curve's value", value) }
@@ -85,6 +93,8 @@ fn envelope(curves: [List<F64>], is_ordinary: [Bool], step: Size, side: Side) ->
 // A significant curve stands out where it leaves the envelope. Where values tie, it may only touch
 // the envelope, so it also stands out wherever it reaches its own most extreme rank.
 fn mark_departures(edit steps: [Step], curves: [List<F64>], side: Side) {
+  proved require is_table(curves, steps.size)
+
   own = List.filled_by(steps.size, step => standings(curves, step)[0])
   best = own.map(standing => standing.rank(side)).min() else panic("there's at least one distance")
   for i, edit step in steps {
