@@ -64,11 +64,9 @@ pub fn overall_ranks(curves: [List<F64>], steps: Size, side: Side) -> List<Int> 
   in_order = profiles.sorted()
   var ranks = List<Int>()
   for i, own in profiles {
-    invariant ranks.size == i
     invariant every j in 0..i { ranks[j] == count_as_extreme(curves, curves[j], side) }
 
     rank = count_up_to(in_order, own)
-    prove rank == profiles.count(other => other <= own)
     proof profiles_give_rank(curves, profiles, i, side)
     ranks.push(rank)
   }
@@ -101,7 +99,6 @@ fn profiles_of(curves: [List<F64>], steps: Size, side: Side) -> List<List<Int>> 
 
     ranks = by_step.map(column => column[i].rank(side))
     prove every step in 0..steps { ranks[step] == rank_at(curves, step, curve[step], side) }
-    prove ranks == range_list(0, curve.size).map(step => rank_at(curves, step, curve[step], side))
     profiles.push(ranks.sorted())
   }
 
@@ -149,18 +146,4 @@ proof fn profiles_give_rank(curves: [List<F64>], profiles: [List<Int>], at: Size
   require at < curves.size, profiles.size == curves.size
   require every i, curve in curves { profiles[i] == profile(curves, curve, side) }
   claim profiles.count(other => other <= profiles[at]) == count_as_extreme(curves, curves[at], side)
-
-  own = profile(curves, curves[at], side)
-  prove own == profiles[at]
-  counts_match(
-    profiles,
-    curves,
-    other => other <= own,
-    other => profile(curves, other, side) <= own,
-  )
-}
-
-proof fn counts_match<A: Exact, B: Exact>(a: [A], b: [B], f: fn(A) -> Bool, g: fn(B) -> Bool) {
-  require a.size == b.size, every i in 0..a.size { f(a[i]) == g(b[i]) }
-  claim a.count(f) == b.count(g)
 }

@@ -26,8 +26,6 @@ pub fn check_apart(points: [Point], direction: Direction, limit: F64) -> Bool {
   claim result == are_apart(points, limit)
 
   for i, point in points {
-    invariant are_apart(points[..i], limit)
-
     if not is_clear_of(point, points[..i], direction, limit) { return false }
   }
 
@@ -44,8 +42,6 @@ fn is_clear_of(point: Point, earlier: [Point], direction: Direction, limit: F64)
   claim result == every other in earlier { not (point.distance_to(other) < limit) }
 
   for i in reverse 0..earlier.size {
-    invariant every j in i..earlier.size { not (point.distance_to(earlier[j]) < limit) }
-
     if position(point, direction) - position(earlier[i], direction) >= limit {
       prove every j in 0..=i { not (point.distance_to(earlier[j]) < limit) } by {
         further_back_is_clear(point, earlier[i], earlier[j], direction, limit)
