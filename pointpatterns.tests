@@ -111,3 +111,68 @@ test "a test refuses what it can't judge" {
 
   expect test_pattern(plot(), pair, 1, TestOptions { distances: [] }) fails :no_distances
 }
+
+// Powers of two change no digits, so the answers have to be just the same.
+test "the unit of length makes no difference" {
+  unit = F64(2).powi(each(-400, -20, 30, 400))
+  corners = [at(0.0, 0.0), at(9.0, 1.0), at(4.0, 4.0), at(2.0, 8.0)]
+  region = Region.polygon(corners)
+  scaled_region = Region.polygon(corners.map(p => at(p.x * unit, p.y * unit)))
+  points = draw_spaced(region, Spacing { activity: 4.0, min_distance: 0.5 }, 1)
+  scaled =
+    draw_spaced(scaled_region, Spacing { activity: 4.0 / unit / unit, min_distance: 0.5 * unit }, 1)
+  expect scaled == points.map(p => at(p.x * unit, p.y * unit))
+
+  options = TestOptions { simulations: 39 }
+  departures = test_pattern(region, points, 1, options).steps.map(step => step.departure)
+  expect test_pattern(scaled_region, scaled, 1, options).steps.map(step => step.departure)
+    == departures
+}
+
+test "map coordinates far from the origin give the same K" {
+  corners = [at(0.0, 0.0), at(9.0, 1.0), at(4.0, 4.0), at(2.0, 8.0)]
+  points = draw_exactly(Region.polygon(corners), 50, 1) + corners
+  far_region = Region.polygon(corners.map(p => at(p.x + 5e5, p.y + 6e6)))
+  near = ripley_k(Region.polygon(corners), points, [2.0])[0]
+  expect ripley_k(far_region, points.map(p => at(p.x + 5e5, p.y + 6e6)), [2.0])[0]
+    .is_near(near, 1e-6)
+}
+
+fn check_usable(region: Region, seed: Int) {
+  points = draw_exactly(region, 6, seed)
+  values = ripley_k(region, points, [0.0, region.bounds.width() + region.bounds.height()])
+  expect 0.0 <= values[0] <= values[1] and values[1] >= 0.99 * region.area
+}
+
+test "any region that's accepted can be drawn in and measured" (
+  a: Point,
+  b: Point,
+  c: Point,
+  seed: Int,
+) {
+  region = match each(0..3) {
+    0 => Region.rectangle(min(a.x, b.x), min(a.y, b.y), max(a.x, b.x), max(a.y, b.y)) catch _ {
+      return
+    }
+    1 => Region.disc(a, b.x.abs()) catch _ { return }
+    else => Region.polygon([a, b, c]) catch _ { return }
+  }
+
+  check_usable(region, seed)
+}
+
+// On so small a lattice, edges often touch, overlap and double back.
+test "any lattice polygon that's accepted has the area that its corners give" (seed: Int) {
+  var rng = random.new(seed)
+  count = rng.between(3, 7)
+  corners = List.filled_by(count, _ => at(F64(rng.below(4)), F64(rng.below(4))))
+  region = Region.polygon(corners) catch _ { return }
+  var twice_area = 0.0
+  for i, a in corners {
+    b = corners[(i + 1) % count]
+    twice_area += a.x * b.y - a.y * b.x
+  }
+
+  expect region.area.is_near(twice_area.abs() / 2.0, 1e-12)
+  check_usable(region, seed)
+}
