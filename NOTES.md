@@ -15,3 +15,19 @@
    together, and a simulation that ties with it counts against significance.
 6. A pattern that is mere chance is called significant no more often than the level that I chose.
 7. The same seed gives me the same pattern and the same verdict.
+
+## Other rules
+- A point that's within rounding of a slanted or curved border may count as on either side of it.
+- For K, a neighbor at exactly the distance counts. For spacing, a pair at exactly `min_distance` or
+  `range` is allowed and costs nothing.
+- In K's border correction, a neighbor stands in for at most 100.
+- K and the test need at least two points. Points in the same place are allowed.
+- The default distances are 50 even steps up to a quarter of the region's width, which is the least
+  of its bounds' two sides and the root of its area. They stop sooner where a point would have 1,000
+  neighbors.
+- A test is refused if it has too few simulations for any pattern to be significant at its level.
+- A significant pattern stands out where it leaves the envelope, and also where it has its most
+  extreme rank, since ties can leave it only touching the envelope.
+- `parents` leaves out those with no offspring in the region.
+- A model is refused if it calls for over 2^48 points. Below that, memory is the only limit.
+- A spaced pattern is simulated over the region's whole bounding box, so that's what sets its cost.
