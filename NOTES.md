@@ -21,6 +21,8 @@
 - For K, a neighbor at exactly the distance counts. For spacing, a pair at exactly `min_distance` or
   `range` is allowed and costs nothing.
 - In K's border correction, a neighbor stands in for at most 100.
+- K is the same to the last digit for any order of the points, and whatever other distances are asked
+  for. To that end, each neighbor's weight is rounded to the nearest 2^-40.
 - K and the test need at least two points. Points in the same place are allowed.
 - The default distances are 50 even steps up to a quarter of the region's width, which is the least
   of its bounds' two sides and the root of its area. They stop sooner where a point would have 1,000

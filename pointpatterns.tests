@@ -1,5 +1,5 @@
 import math { pi }
-import ./tests/samples { at, averages, park, plot, regions }
+import ./tests/samples { at, averages, park, plot, regions, ring, square }
 
 test "independent points have the density that was asked for" {
   region = regions()[each(0..3)]
@@ -175,4 +175,26 @@ test "any lattice polygon that's accepted has the area that its corners give" (s
 
   expect region.area.is_near(twice_area.abs() / 2.0, 1e-12)
   check_usable(region, seed)
+}
+
+test "the same points in reverse order tie with themselves" {
+  field = Region.rectangle(0.0, 0.0, 100.0, 100.0)
+  points = draw_exactly(field, 100, 1)
+  distances = List.filled_by(50, step => 0.5 * F64(step + 1))
+  forward = ripley_k(field, points, distances)
+  backward = ripley_k(field, points.reversed(), distances)
+  report = compare_curves(distances, forward, List.filled(99, backward))
+  expect report.rank == 100 and report.p_value == 1.0
+  expect forward == backward
+}
+
+// A slit is the usual way to give a polygon a hole with a single outline.
+test "a slit of no width breaks no tie" {
+  (outline, hole) = (square(0, 10), ring([(7, 6), (7, 7), (8, 7), (8, 6)]))
+  whole = Region.polygon(outline, [hole])
+  slit = Region.polygon(outline + [outline[0]] + hole + [hole[0]])
+  for seed in 0..1000 {
+    pair = draw_exactly(Region.disc(at(3.5, 3.0), 1.0), 2, seed)
+    expect ripley_k(slit, pair, [2.0]) == ripley_k(whole, pair, [2.0])
+  }
 }

@@ -10,6 +10,11 @@ import ../problem { Problem, check_not_negative }
 // infinite.
 const least_share = 0.01
 
+// Weights are added up as whole numbers of these parts. A sum of floats would depend on the order
+// of the points, and its last digit could then break a tie in favor of significance. A part is also
+// coarse enough that a whole weight stays whole, despite the rounding in its angles.
+const parts_per_neighbor = F64(1 << 40)
+
 const default_steps = 50
 
 // Returns K at each distance. The arguments have to pass `check_pattern` and `check_distances`.
@@ -24,27 +29,33 @@ pub fn curve(region: Region, points: [Point], distances: [F64]) -> List<F64> {
   for point in points { grid.cells[grid.cell_of(point)].push(point) }
 
   // Each pair is added at the first distance that takes it in.
-  var added = List.filled(distances.size, 0.0)
+  var added = List.filled(distances.size, i128(0))
   for cell in grid.cells {
     for center in cell {
       border = border_near(region, center, reach)
       grid.each_distance(center, reach, distance => {
         step = distances.partition_point(limit => limit < distance)
-        added[step] += 1.0 / max(border.share_inside(distance), least_share)
+        added[step] += weight_of(border.share_inside(distance))
       })
 
-      added[0] -= 1.0  // The point found itself too.
+      added[0] -= weight_of(1.0)  // The point found itself too.
     }
   }
 
   pairs = F64(points.size) * F64(points.size - 1)
-  var values = List<F64>(), total = 0.0
+  var values = List<F64>(), total = i128(0)
   for weight in added {
     total += weight
-    values.push(total / pairs * region.area)
+    values.push(F64(total) / parts_per_neighbor / pairs * region.area)
   }
 
   values
+}
+
+// Returns a neighbor's weight to the nearest part, given the share of its circle that's inside.
+fn weight_of(share: F64) -> Int {
+  parts = parts_per_neighbor / max(share, least_share)
+  (parts + 0.5).to_int() else panic("a neighbor stands in for at most 100")
 }
 
 // Returns even steps up to a quarter of the region's width, or less if a point would have over

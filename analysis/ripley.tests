@@ -1,6 +1,6 @@
 import random
 import ../models/chance
-import ../tests/samples { at, averages, plot, regions }
+import ../tests/samples { at, averages, plot, pond, regions, square }
 
 test "a neighbor counts from its own distance on" {
   points = [at(4.0, 5.0), at(5.0, 5.0), at(5.0, 7.0)]
@@ -19,6 +19,11 @@ test "a neighbor along the border stands in for those beyond it" {
 
 test "points in opposite corners give a finite K" {
   expect curve(plot(), [at(0.0, 0.0), at(10.0, 10.0)], [1e308]) == [10_000.0]
+}
+
+test "neighbors on the rim of the smallest disc give a finite K" {
+  speck = Region.disc(at(0.0, 0.0), 1e-154)
+  expect curve(speck, [at(1e-154, 0.0), at(1e-154, 1e-170)], [1e-160])[0].is_finite()
 }
 
 fn plain_k(region: Region, points: [Point], limit: F64) -> F64 {
@@ -45,6 +50,36 @@ test "it agrees with adding up every pair" (seed: Int) {
   for i, k in curve(region, points, distances) {
     expect k.is_near(plain_k(region, points, distances[i]), 1e-9)
   }
+}
+
+test "the order of the points changes no digit" (seed: Int) {
+  var rng = random.new(seed)
+  region = regions()[rng.below(3)]
+  var points = chance.scatter(region, 40, edit rng)
+  distances = default_distances(region, points.size)
+  before = curve(region, points, distances)
+  rng.shuffle(edit points)
+  expect curve(region, points, distances) == before
+}
+
+test "K at one distance doesn't depend on which others were asked for" (seed: Int) {
+  var rng = random.new(seed)
+  region = regions()[rng.below(3)]
+  points = chance.scatter(region, 40, edit rng)
+  distances = [0.5, 1.0, 2.0, 4.0]
+  expect curve(region, points, distances) == distances.map(one => curve(region, points, [one])[0])
+}
+
+// On a lattice, a point is often on the border, or just as near to two edges.
+test "a pattern ties with its mirror images" (seed: Int) {
+  var rng = random.new(seed)
+  region = [plot(), pond(), Region.polygon(square(0, 10), [square(4, 6)])][rng.below(3)]
+  spots = List.filled_by(40, _ => at(F64(rng.below(41)) / 4.0, F64(rng.below(41)) / 4.0))
+  points = spots.filter(point => region.contains(point))
+  distances = [0.5, 1.0, 2.0, 4.0]
+  original = curve(region, points, distances)
+  expect curve(region, points.map(point => at(10.0 - point.x, point.y)), distances) == original
+  expect curve(region, points.map(point => at(point.y, point.x)), distances) == original
 }
 
 test "for independent points, K averages the area of a circle in a region of any shape" {

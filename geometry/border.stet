@@ -50,7 +50,9 @@ pub fn Border.share_inside(self, radius: F64) -> F64 {
 
 fn RoundBorder.share_inside(self, radius: F64) -> F64 {
   if radius == 0.0 or @offset + radius <= @radius { return 1.0 }
-  cosine = ((@offset - @radius) * (@offset + @radius) + radius * radius) / (2.0 * @offset * radius)
+
+  // This is the law of cosines. It divides first, since a product of tiny lengths rounds to 0.
+  cosine = ((@offset - @radius) / radius * (@offset + @radius) + radius) / (2.0 * @offset)
   cosine.clamp(-1.0, 1.0).acos() / pi
 }
 
