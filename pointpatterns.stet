@@ -86,6 +86,13 @@ pub fn draw_spaced(
     }
   }
 
+  // A factor of 0 makes the repulsion's range a hard minimum too.
+  claim if succeeds and model.repulsion is some(repulsion) and repulsion.factor == 0.0 {
+    every i in 0..result.size {
+      every j in 0..i { not (result[i].distance_to(result[j]) < repulsion.range) }
+    }
+  }
+
   var rng = random.new(seed)
   spacing.draw(region, model, effort, edit rng)
 }

@@ -26,7 +26,7 @@ pub data Effort {
 
 pub fn draw(region: Region, model: Spacing, effort: Effort, edit rng: Rng) -> List<Point>
     fails Problem {
-  claim if succeeds { are_apart(result, model.min_distance) }
+  claim if succeeds { are_apart(result, hard_distance(model)) }
   claim if succeeds {
     every point in result { region.contains(point) }
   }
@@ -37,11 +37,19 @@ pub fn draw(region: Region, model: Spacing, effort: Effort, edit rng: Rng) -> Li
   // The check is quickest along the region's longer side.
   direction: Direction = if region.bounds.width() >= region.bounds.height() { :across } else { :up }
   points.sort_with((a, b) => position(a, direction) < position(b, direction))
-  if not check_apart(points, direction, model.min_distance) {
+  if not check_apart(points, direction, hard_distance(model)) {
     panic("the chain let two points come closer than the minimum distance")
   }
 
   points
+}
+
+// Returns the distance within which no pair may lie. A factor of 0 forbids its whole range.
+fn hard_distance(model: Spacing) -> F64 {
+  match model.repulsion {
+    some(repulsion) if repulsion.factor == 0.0 => max(model.min_distance, repulsion.range)
+    else => model.min_distance
+  }
 }
 
 // Runs a Metropolis-Hastings chain in a box around the region, and returns all of the box's points.

@@ -36,6 +36,14 @@ test "a factor of 0 is a hard minimum too" {
   expect points.size > 30 and close_pairs(points, 1.0) == 0
 }
 
+test "the longer of two hard minimums holds, and no more, in a wide region or a tall one" {
+  region = each(Region.rectangle(0.0, 0.0, 20.0, 5.0), Region.rectangle(0.0, 0.0, 5.0, 20.0))
+  (min_distance, range) = each((0.5, 1.0), (1.0, 0.5))
+  model = Spacing { activity: 5.0, min_distance, repulsion: Repulsion { range, factor: 0.0 } }
+  points = sample(region, model, 1)
+  expect close_pairs(points, 1.0) == 0 and close_pairs(points, 1.05) > 0
+}
+
 test "with no repulsion, the count is Poisson" {
   counts = List.filled_by(300, seed => F64(sample(plot(), Spacing { activity: 0.1 }, seed).size))
   expect averages(counts, 10.0) and averages(counts.map(count => (count - 10.0).powi(2)), 10.0)
