@@ -93,6 +93,18 @@ pub fn draw_spaced(
     }
   }
 
+  // The chain gets all of its sweeps, in a box that has the whole margin on each of its four sides.
+  spec margin = effort.margin * max(model.min_distance, model.repulsion?.range else 0.0)
+
+  claim if succeeds { spacing.run_chain returned _ }
+  claim before spacing.run_chain(box, _, sweeps, _) {
+    sweeps == effort.sweeps
+      and identical(box.left, region.bounds.left - margin)
+      and identical(box.bottom, region.bounds.bottom - margin)
+      and identical(box.right, region.bounds.right + margin)
+      and identical(box.top, region.bounds.top + margin)
+  }
+
   var rng = random.new(seed)
   spacing.draw(region, model, effort, edit rng)
 }

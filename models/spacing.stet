@@ -3,7 +3,7 @@
 import math { pi }
 import random { Rng }
 import ../geometry/grid { Grid }
-import ../geometry/point { Point, check_bounds, random_in_bounds }
+import ../geometry/point { Bounds, Point, check_bounds, random_in_bounds }
 import ../geometry/region { Region }
 import ../geometry/separation { Direction, are_apart, check_apart, position }
 import ../problem { Problem, check_count, check_not_negative, check_positive }
@@ -32,7 +32,10 @@ pub fn draw(region: Region, model: Spacing, effort: Effort, edit rng: Rng) -> Li
   }
 
   check_model(model, effort)
-  var points = run_chain(region, model, effort, edit rng).filter(point => region.contains(point))
+  rules = Rules.new(model)
+  box = region.bounds.widened(effort.margin * rules.reach)
+  var points = run_chain(box, rules, effort.sweeps, edit rng)
+  points.retain(point => region.contains(point))
 
   // The check is quickest along the region's longer side.
   direction: Direction = if region.bounds.width() >= region.bounds.height() { :across } else { :up }
@@ -52,19 +55,17 @@ fn hard_distance(model: Spacing) -> F64 {
   }
 }
 
-// Runs a Metropolis-Hastings chain in a box around the region, and returns all of the box's points.
+// Runs a Metropolis-Hastings chain in a box, and returns all of the box's points.
 // It works on one cell at a time, which keeps a large pattern's reads in the cache.
-fn run_chain(region: Region, model: Spacing, effort: Effort, edit rng: Rng) -> List<Point>
+fn run_chain(bounds: Bounds, rules: Rules, sweeps: Int, edit rng: Rng) -> List<Point>
     fails Problem {
-  rules = Rules.new(model)
-  bounds = region.bounds.widened(effort.margin * rules.reach)
   check_bounds(bounds)
   expected = rules.rough_density() * bounds.area()
   check_count(expected)
 
   var grid = Grid.new(bounds, expected, rules.reach)
   tries = 1 + (expected / F64(grid.cells.size)).to_int_clamped(0)
-  for _ in 0..effort.sweeps {
+  for _ in 0..sweeps {
     for cell in 0..grid.cells.size {
       for _ in 0..tries { try_change(edit grid, cell, rules, edit rng) }
     }

@@ -1,4 +1,3 @@
-import ../geometry/point { Bounds }
 import ../tests/samples { averages, mean, plot, regions }
 import ./chance
 
