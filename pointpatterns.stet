@@ -64,6 +64,16 @@ pub fn draw_clustered(region: Region, model: Clusters, seed: Int) -> Families fa
     }
   }
 
+  // Each point names the parent that it came from, and each parent is named.
+  claim if succeeds {
+    every child in result.offspring {
+      result.parents.get(child.parent) is some(parent)
+        and clusters.is_scattered_from(child.point, parent, model.spread)
+    }
+  }
+
+  claim if succeeds { clusters.has_no_childless_parent(result) }
+
   var rng = random.new(seed)
   clusters.draw(region, model, edit rng)
 }

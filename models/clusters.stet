@@ -33,16 +33,22 @@ pub fn Families.points(self) -> List<Point> { @offspring.map(child => child.poin
 // members at the density of all offspring, and gives each a parent and a time of birth. If an elder
 // sibling also lands in the region, it wasn't the first, and the family is dropped.
 pub fn draw(region: Region, model: Clusters, edit rng: Rng) -> Families fails Problem {
-  claim if succeeds { is_sound(result, region) }
+  claim if succeeds { is_sound(result, region, model.spread) }
+  claim if succeeds { has_no_childless_parent(result) }
 
   check_model(region, model)
   var families = Families { offspring: [], parents: [] }
   density = model.parent_density * model.mean_offspring
   for _ in 0..chance.poisson_count(density * region.area, edit rng) {
+    invariant is_sound(families, region, model.spread), has_no_childless_parent(families)
+
     first = region.random_point(edit rng)
 
     // A spread is symmetric, so a parent lies around its child as the child does around it.
+    spec state = rng
     parent = random_near(first, model.spread, edit rng)
+    prove identical(parent, peek_near(first, model.spread, state))
+    prove can_draw(first, model.spread, parent)
     born = model.mean_offspring * rng.float()
     if next_inside(region, parent, model.spread, born, edit rng) is not none { continue }
 
@@ -51,6 +57,8 @@ pub fn draw(region: Region, model: Clusters, edit rng: Rng) -> Families fails Pr
     families.offspring.push(Offspring { point: first, parent: index })
     var time_left = model.mean_offspring - born
     while next_inside(region, parent, model.spread, time_left, edit rng) is some(birth) {
+      invariant is_sound(families, region, model.spread), has_no_childless_parent(families)
+
       families.offspring.push(Offspring { point: birth.point, parent: index })
       time_left = birth.time_left
     }
@@ -59,22 +67,53 @@ pub fn draw(region: Region, model: Clusters, edit rng: Rng) -> Families fails Pr
   families
 }
 
-// Every point is in the region, and names one of the parents.
-pub spec fn is_sound(families: Families, region: Region) -> Bool {
+// Every point is in the region, and was scattered from the parent that it names.
+pub spec fn is_sound(families: Families, region: Region, spread: Spread) -> Bool {
   every child in families.offspring {
-    region.contains(child.point) and child.parent < families.parents.size
+    region.contains(child.point)
+      and child.parent < families.parents.size
+      and is_scattered_from(child.point, families.parents[child.parent], spread)
   }
+}
+
+pub spec fn has_no_childless_parent(families: Families) -> Bool {
+  every index in 0..families.parents.size {
+    any child in families.offspring { child.parent == index }
+  }
+}
+
+// Whether the two are exactly one draw of the spread apart. That may be in either direction, since
+// a family's first member is drawn before its parent.
+pub spec fn is_scattered_from(point: Point, parent: Point, spread: Spread) -> Bool {
+  can_draw(parent, spread, point) or can_draw(point, spread, parent)
+}
+
+// Whether some state of the generator takes `center` to just this point.
+spec fn can_draw(center: Point, spread: Spread, point: Point) -> Bool {
+  opaque
+  any rng: Rng { identical(point, peek_near(center, spread, rng)) }
+}
+
+// This is `random_near` in a form that a claim can call.
+fn peek_near(center: Point, spread: Spread, rng: Rng) -> Point {
+  var own = copy rng
+  random_near(center, spread, edit own)
 }
 
 type Birth { point: Point, time_left: F64 }
 
 // Gives a parent offspring until one lands in the region, or returns none if the time runs out.
 fn next_inside(region: Region, parent: Point, spread: Spread, time: F64, edit rng: Rng) -> Birth? {
-  claim if result is some(birth) { region.contains(birth.point) }
+  claim if result is some(birth) {
+    region.contains(birth.point) and is_scattered_from(birth.point, parent, spread)
+  }
 
   var time_left = time - chance.wait(edit rng)
   while time_left > 0.0 {
+    spec state = rng
     point = random_near(parent, spread, edit rng)
+    prove identical(point, peek_near(parent, spread, state))
+    prove can_draw(parent, spread, point)
     if region.contains(point) { return Birth { point, time_left } }
     time_left -= chance.wait(edit rng)
   }

@@ -1,3 +1,4 @@
+import math
 import ../tests/samples { at, averages, mean, park, plot, regions }
 
 fn sample(region: Region, model: Clusters, seed: Int) -> Families {
@@ -18,6 +19,19 @@ test "each point is inside the region and within reach of the parent that it nam
   }
 
   expect Set.of(families.offspring.map(child => child.parent)).size == families.parents.size
+}
+
+// With so wide a spread families mingle, and many points have their parent beyond the border.
+test "points lie around the parents that they name as the spread says, even across the border" {
+  (spread, mean_square) = each((Spread.gaussian(3.0), 18.0), (Spread.disc(5.0), 12.5))
+  excesses = List.filled_by(1000, seed => {
+    families = sample(park(), model_of(spread), seed)
+    math.sum_of(families.offspring, child => {
+      child.point.distance_to(families.parents[child.parent]).powi(2) - mean_square
+    })
+  })
+
+  expect averages(excesses, 0.0)
 }
 
 test "a Gaussian spread has its standard deviation" {
