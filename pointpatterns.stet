@@ -3,10 +3,10 @@
 
 pub module
 
-import parallel
 import random
 import ./analysis/ranking
 import ./analysis/ripley
+import ./analysis/simulation { chance_curves }
 import ./analysis/verdict
 import ./geometry/point
 import ./geometry/region
@@ -147,15 +147,32 @@ pub fn test_pattern(
   seed: Int,
   options: TestOptions = TestOptions {},
 ) -> Report fails Problem {
+  spec tested_at = options.distances else default_distances(region, points.size)
+
+  // The verdict comes from the rank of the pattern's K among those of all the simulations.
+  claim if succeeds {
+    verdict.is_ranked(
+      result,
+      ripley.curve(region, points, tested_at),
+      chance_curves(region, points.size, tested_at, seed, options.simulations),
+      options.level,
+      options.side,
+    )
+  }
+
+  // Every simulation whose K equals the pattern's counts against significance.
+  claim if succeeds and ripley.curve(region, points, tested_at) returns own {
+    result.rank
+      >= 1 + chance_curves(region, points.size, tested_at, seed, options.simulations)
+        .count(curve => identical(curve, own))
+  }
+
+  claim if succeeds { result.simulations == options.simulations }
+
   verdict.check_level(options.level, options.simulations)
   distances = options.distances else default_distances(region, points.size)
   observed = ripley_k(region, points, distances)
-  simulated = parallel.filled_by(options.simulations, i => {
-    // Stream 0 is left out, since a pattern that was drawn with this seed came from it.
-    var rng = random.stream(seed, i + 1)
-    ripley.curve(region, chance.scatter(region, points.size, edit rng), distances)
-  })
-
+  simulated = chance_curves(region, points.size, distances, seed, options.simulations)
   compare_curves(distances, observed, simulated, options.level, options.side)
 }
 
@@ -168,11 +185,7 @@ pub fn compare_curves(
   level: F64 = 0.05,
   side: Side = :either,
 ) -> Report fails Problem {
-  claim if succeeds {
-    result.rank == ranking.count_as_extreme([observed] + simulated, observed, side)
-      and result.p_value == F64(result.rank) / F64(simulated.size + 1)
-      and result.is_significant == (result.p_value <= level)
-  }
+  claim if succeeds { verdict.is_ranked(result, observed, simulated, level, side) }
 
   // A pattern never ranks ahead of a simulation that came out just the same.
   claim if succeeds {

@@ -98,7 +98,34 @@ test "a seed repeats its verdict, and no simulation repeats the pattern of that 
   options = TestOptions { simulations: 1, level: 0.5 }
   report = test_pattern(plot(), points, 5, options)
   expect report == test_pattern(plot(), points, 5, options)
+  expect report != test_pattern(plot(), points, 6, options)
   expect report.steps.any(step => step.low != step.observed or step.high != step.observed)
+}
+
+test "a test is the comparison that a user could make by hand" (seed: Int, side: Side) {
+  var rng = random.new(seed)
+  region = regions()[rng.below(3)]
+  points = draw_exactly(region, rng.between(2, 12), seed)
+  given: List<F64>? = if rng.chance(0.5) { [0.5, 1.0, 3.0] } else { none }
+  options = TestOptions { simulations: rng.between(3, 9), level: 0.3, side, distances: given }
+
+  distances = given else default_distances(region, points.size)
+  simulated = List.filled_by(options.simulations, i => {
+    var stream = random.stream(seed, i + 1)
+    ripley_k(region, points.map(_ => region.random_point(edit stream)), distances)
+  })
+
+  expect test_pattern(region, points, seed, options)
+    == compare_curves(distances, ripley_k(region, points, distances), simulated, 0.3, side)
+}
+
+test "a test that names no options runs 999 simulations, and looks both ways at a level of 0.05" {
+  points = draw_exactly(plot(), 10, 1)
+  options = TestOptions { simulations: 999, level: 0.05, side: :either }
+  expect test_pattern(plot(), points, 1) == test_pattern(plot(), points, 1, options)
+
+  ladder: List<List<F64>> = List.filled_by(99, i => [F64(i)])
+  expect compare_curves([1.0], [2.5], ladder) == compare_curves([1.0], [2.5], ladder, 0.05, :either)
 }
 
 test "a test refuses what it can't judge" {

@@ -22,6 +22,20 @@ pub data Report {
   steps: List<Step>,
 }
 
+// The report has the observed curve's exact rank, and the p-value and verdict that follow from it.
+pub spec fn is_ranked(
+  report: Report,
+  observed: [F64],
+  simulated: [List<F64>],
+  level: F64,
+  side: Side,
+) -> Bool {
+  report.rank == count_as_extreme([observed] + simulated, observed, side)
+    and report.simulations == simulated.size
+    and report.p_value == F64(report.rank) / F64(simulated.size + 1)
+    and report.is_significant == (report.p_value <= level)
+}
+
 pub fn judge(
   distances: [F64],
   observed: [F64],
@@ -29,11 +43,7 @@ pub fn judge(
   level: F64,
   side: Side,
 ) -> Report fails Problem {
-  claim if succeeds {
-    result.rank == count_as_extreme([observed] + simulated, observed, side)
-      and result.p_value == F64(result.rank) / F64(simulated.size + 1)
-      and result.is_significant == (result.p_value <= level)
-  }
+  claim if succeeds { is_ranked(result, observed, simulated, level, side) }
 
   check_level(level, simulated.size)
   check_distances(distances)

@@ -1,0 +1,34 @@
+// The patterns of mere chance against which an observed one is tested.
+
+import parallel
+import random
+import ../geometry/point { Point }
+import ../geometry/region { Region }
+import ../models/chance
+import ./ripley
+
+// Returns the K of each simulation, measured just as the observed pattern's is.
+pub fn chance_curves(
+  region: Region,
+  count: Size,
+  distances: [F64],
+  seed: Int,
+  simulations: Size,
+) -> List<List<F64>> {
+  claim result.size == simulations
+  claim every i, curve in result {
+    identical(curve, ripley.curve(region, chance_pattern(region, count, seed, i), distances))
+  }
+
+  parallel.filled_by(simulations, i => {
+    ripley.curve(region, chance_pattern(region, count, seed, i), distances)
+  })
+}
+
+fn chance_pattern(region: Region, count: Size, seed: Int, simulation: Size) -> List<Point> {
+  claim result.size == count and every point in result { region.contains(point) }
+
+  // Stream 0 is left out, since a pattern that was drawn with this seed came from it.
+  var rng = random.stream(seed, simulation + 1)
+  chance.scatter(region, count, edit rng)
+}
