@@ -1,6 +1,8 @@
 // Ranks curves by how extreme they are over all of their distances together. This is the extreme
 // rank length order of Myllymäki et al., "Global envelope tests for spatial processes" (2017).
 
+part fairness
+
 // What counts as extreme: a high curve, a low curve, or either.
 pub type Side = clumped | spaced | either
 
@@ -119,10 +121,16 @@ pub spec fn count_as_extreme(curves: [List<F64>], curve: [F64], side: Side) -> I
 }
 
 spec fn profile(curves: [List<F64>], curve: [F64], side: Side) -> [Int] {
+  claim result.size <= curve.size
+
+  // No program's list is this long. A proof's can be, and then `sorted` wouldn't apply.
+  if curves.size > 1 << 48 or curve.size > 1 << 48 { return [] }
   range_list(0, curve.size).map(step => rank_at(curves, step, curve[step], side)).sorted()
 }
 
 spec fn rank_at(curves: [List<F64>], step: Int, value: F64, side: Side) -> Int {
+  claim 0 <= result <= curves.size
+
   (as_high, as_low) = (count_as_high(curves, step, value), count_as_low(curves, step, value))
   if side == :clumped { as_high } else if side == :spaced { as_low } else { min(as_high, as_low) }
 }
