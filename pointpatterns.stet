@@ -168,6 +168,17 @@ pub fn test_pattern(
   }
 
   claim if succeeds { result.simulations == options.simulations }
+  claim if succeeds {
+    verdict.is_explained(result, tested_at, ripley.curve(region, points, tested_at))
+  }
+
+  // Bad input gets no verdict, and good input gets one unless a value of K isn't finite.
+  spec is_good = verdict.is_usable_level(options.level, options.simulations)
+    and ripley.are_usable_distances(tested_at)
+    and points.size >= 2
+    and every point in points { region.contains(point) }
+
+  claim if is_good { succeeds or fails :not_finite(_) } else { fails }
 
   verdict.check_level(options.level, options.simulations)
   distances = options.distances else default_distances(region, points.size)
@@ -186,6 +197,8 @@ pub fn compare_curves(
   side: Side = :either,
 ) -> Report fails Problem {
   claim if succeeds { verdict.is_ranked(result, observed, simulated, level, side) }
+  claim if succeeds { verdict.is_explained(result, distances, observed) }
+  claim succeeds == verdict.can_judge(distances, observed, simulated, level)
 
   // A pattern never ranks ahead of a simulation that came out just the same.
   claim if succeeds {

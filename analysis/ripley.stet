@@ -23,6 +23,7 @@ const default_steps = 50
 // region, that neighbor stands in for two.
 pub fn curve(region: Region, points: [Point], distances: [F64]) -> List<F64> {
   require points.size >= 2, distances.size >= 1
+  claim result.size == distances.size
 
   reach = distances[distances.size - 1]
   var grid = Grid.new(region.bounds, F64(points.size), reach / 2.0)
@@ -74,7 +75,15 @@ pub fn check_pattern(region: Region, points: [Point]) fails Problem {
   }
 }
 
+pub spec fn are_usable_distances(distances: [F64]) -> Bool {
+  distances.size >= 1 and every i, distance in distances {
+    distance.is_finite() and distance >= 0.0 and (i == 0 or distances[i - 1] < distance)
+  }
+}
+
 pub fn check_distances(distances: [F64]) fails Problem {
+  claim succeeds == are_usable_distances(distances)
+
   if distances.is_empty() { fail :no_distances }
   for i, distance in distances {
     check_not_negative("a distance", distance)

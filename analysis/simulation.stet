@@ -15,7 +15,7 @@ pub fn chance_curves(
   seed: Int,
   simulations: Size,
 ) -> List<List<F64>> {
-  claim result.size == simulations
+  claim result.size == simulations and every curve in result { curve.size == distances.size }
   claim every i, curve in result {
     identical(curve, ripley.curve(region, chance_pattern(region, count, seed, i), distances))
   }

@@ -2,7 +2,7 @@
 
 import ../problem { Problem, check_finite }
 import ./ranking { Side, Standing, count_as_extreme, is_table, overall_ranks, standings }
-import ./ripley { check_distances }
+import ./ripley { are_usable_distances, check_distances }
 
 pub type Departure = clumped | spaced
 
@@ -36,6 +36,32 @@ pub spec fn is_ranked(
     and report.is_significant == (report.p_value <= level)
 }
 
+// The report shows the curve that was ranked, and names scales exactly when it's significant.
+pub spec fn is_explained(report: Report, distances: [F64], observed: [F64]) -> Bool {
+  report.is_significant == (report.scales.size > 0)
+    and report.steps.size == distances.size
+    and report.steps.size == observed.size
+    and every i, step in report.steps {
+      identical(step.distance, distances[i]) and identical(step.observed, observed[i])
+    }
+}
+
+// Whether the best rank would be significant, and the worst wouldn't.
+pub spec fn is_usable_level(level: F64, simulations: Int) -> Bool {
+  0.0 < level < 1.0 and simulations >= 1 and 1.0 / F64(simulations + 1) <= level
+}
+
+pub spec fn can_judge(
+  distances: [F64],
+  observed: [F64],
+  simulated: [List<F64>],
+  level: F64,
+) -> Bool {
+  is_usable_level(level, simulated.size)
+    and are_usable_distances(distances)
+    and is_table([observed] + simulated, distances.size)
+}
+
 pub fn judge(
   distances: [F64],
   observed: [F64],
@@ -44,6 +70,14 @@ pub fn judge(
   side: Side,
 ) -> Report fails Problem {
   claim if succeeds { is_ranked(result, observed, simulated, level, side) }
+  claim if succeeds { is_explained(result, distances, observed) }
+  claim succeeds == can_judge(distances, observed, simulated, level)
+  claim if is_usable_level(level, simulated.size)
+      and are_usable_distances(distances)
+      and observed.size == distances.size
+      and every curve in simulated { curve.size == distances.size } {
+    succeeds or fails :not_finite(_)
+  }
 
   check_level(level, simulated.size)
   check_distances(distances)
@@ -81,6 +115,7 @@ pub fn check_level(level: F64, simulations: Int) fails Problem {
 
 fn check_curves(curves: [List<F64>], steps: Size) fails Problem {
   claim succeeds == is_table(curves, steps)
+  claim if every curve in curves { curve.size == steps } { succeeds or fails :not_finite(_) }
 
   for curve in curves {
     if curve.size != steps { fail :wrong_curve_size }
@@ -104,10 +139,19 @@ fn envelope(curves: [List<F64>], is_ordinary: [Bool], step: Size, side: Side) ->
 // the envelope, so it also stands out wherever it reaches its own most extreme rank.
 fn mark_departures(edit steps: [Step], curves: [List<F64>], side: Side) {
   proved require is_table(curves, steps.size)
+  claim any step in steps { step.departure is not none }
+  claim every i, step in steps {
+    identical(step.distance, (old steps)[i].distance)
+      and identical(step.observed, (old steps)[i].observed)
+  }
 
   own = List.filled_by(steps.size, step => standings(curves, step)[0])
   best = own.map(standing => standing.rank(side)).min() else panic("there's at least one distance")
   for i, edit step in steps {
+    invariant every j in 0..i {
+      if own[j].rank(side) == best { steps[j].departure is not none }
+    }
+
     if step.observed > step.high {
       step.departure = :clumped
     } else if step.observed < step.low {
@@ -127,8 +171,16 @@ fn direction(standing: Standing, side: Side) -> Departure {
 }
 
 fn scales_of(steps: [Step]) -> List<Scale> {
+  claim (result.size > 0) == any step in steps { step.departure is not none }
+
   var scales = List<Scale>()
-  for run in steps.chunks_by(step => step.departure) {
+  runs = steps.chunks_by(step => step.departure)
+  for at, run in runs {
+    invariant (scales.size > 0) == any done in runs[..at] {
+      any step in done { step.departure is not none }
+    }
+
+    prove every step in run { step.departure == run[0].departure }
     (first, last) = (run[0], run[run.size - 1])
     if first.departure is some(departure) {
       scales.push(Scale { departure, from: first.distance, to: last.distance })
