@@ -18,6 +18,7 @@
 
 ## Other rules
 - A point that's within rounding of a slanted or curved border may count as on either side of it.
+- Every edge of a polygon is border, and so is inside, even one that a hole shares with the outline.
 - For K, a neighbor at exactly the distance counts. For spacing, a pair at exactly `min_distance` or
   `range` is allowed and costs nothing.
 - In K's border correction, a neighbor stands in for at most 100.

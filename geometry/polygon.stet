@@ -1,8 +1,9 @@
 // Polygons with holes. Each is cut into trapezoids by a level line through every corner, which
-// gives its area, makes it quick to find a point in it, and shows whether its edges cross.
+// gives its area, makes it quick to draw a point in it, and shows whether its edges cross.
 
 import random { Rng }
 import ../problem { Problem }
+import ./enclosure { Enclosure, sides_of, x_at }
 import ./point { Bounds, Point, check_bounds, check_point }
 
 // The inside of the polygon is on an edge's left.
@@ -20,11 +21,16 @@ pub type Polygon {
   pub readonly bounds: Bounds,
   pub readonly area: F64,
   pub readonly edges: List<Edge>,
+  pub readonly enclosure: Enclosure,
   pieces: List<Trapezoid>,   // These go from the lowest strip to the highest.
   running_areas: List<F64>,  // For each piece, the area of it and all those before it.
 }
 
 pub fn Polygon.new(outline: [Point], holes: [List<Point>]) -> Polygon fails Problem {
+  claim if succeeds {
+    identical(result.enclosure.segments, sides_of([outline] + holes))
+  }
+
   var edges = ring_edges(outline, is_hole: false)
   for hole in holes { edges.append(ring_edges(hole, is_hole: true)) }
   bounds = bounds_of(edges)
@@ -40,18 +46,12 @@ pub fn Polygon.new(outline: [Point], holes: [List<Point>]) -> Polygon fails Prob
   }
 
   if area <= slack * bounds.height() { fail :no_area }
-  Polygon { bounds, area, edges, pieces, running_areas }
+  var rings: List<List<Point>> = [copy outline]
+  rings.extend(holes)
+  Polygon { bounds, area, edges, enclosure: Enclosure.new(rings), pieces, running_areas }
 }
 
-pub fn Polygon.contains(self, point: Point) -> Bool {
-  for piece in @pieces[@pieces.partition_point(each => each.top < point.y)..] {
-    if piece.bottom > point.y { break }
-    (left, right) = piece.span_at(point.y)
-    if left <= point.x <= right { return true }
-  }
-
-  false
-}
+pub fn Polygon.contains(self, point: Point) -> Bool { @enclosure.contains(point) }
 
 // Returns a point that's equally likely to be anywhere inside. Rounding may leave it just outside.
 pub fn Polygon.random_point(self, edit rng: Rng) -> Point {
@@ -148,11 +148,6 @@ fn cut_strip(crossings: [Crossing], bottom: F64, top: F64, slack: F64) -> List<T
   }
 
   pieces
-}
-
-// Returns where a line is at height y. It's exact at both ends, and all along an upright line.
-fn x_at(low: Point, high: Point, y: F64) -> F64 {
-  if y == high.y { high.x } else { low.x + (high.x - low.x) * ((y - low.y) / (high.y - low.y)) }
 }
 
 fn Trapezoid.span_at(self, y: F64) -> (F64, F64) { (@side_at(@left, y), @side_at(@right, y)) }

@@ -76,3 +76,87 @@ test "a jagged polygon agrees with casting a ray" (seed: Int) {
     expect polygon.contains(point) == is_inside_by_ray(corners, point)
   }
 }
+
+// Its corners are from `near` to `far` away. With six or more, it covers a disc of 0.8 `near`.
+fn star(center: Point, near: F64, far: F64, edit rng: Rng) -> List<Point> {
+  sides = rng.between(6, 12)
+  turn = if rng.chance(0.5) { tau } else { -tau }
+  List.filled_by(sides, i => {
+    (angle, radius) = (turn * F64(i) / F64(sides), near + (far - near) * rng.float())
+    at(center.x + radius * angle.cos(), center.y + radius * angle.sin())
+  })
+}
+
+fn area_of(corners: [Point]) -> F64 {
+  var twice_area = 0.0
+  for i, a in corners {
+    b = corners[(i + 1) % corners.size]
+    twice_area += a.x * b.y - a.y * b.x
+  }
+
+  twice_area.abs() / 2.0
+}
+
+test "a jagged polygon is what's inside its outline and in none of its jagged holes" (seed: Int) {
+  var rng = random.new(seed)
+  outline = star(at(0.0, 0.0), 3.1, 5.0, edit rng)
+  centers = ring([(-1, -1), (1, -1), (1, 1), (-1, 1)])
+  holes = centers[..rng.between(1, 4)].map(center => star(center, 0.2, 1.0, edit rng))
+  polygon = Polygon.new(outline, holes)
+  expect polygon.area.is_near(area_of(outline) - math.sum_of(holes, hole => area_of(hole)), 1e-12)
+  for _ in 0..50 {
+    reach = if rng.chance(0.5) { 2.0 } else { 5.0 }
+    point = at(reach * (2.0 * rng.float() - 1.0), reach * (2.0 * rng.float() - 1.0))
+    expect polygon.contains(point)
+      == (is_inside_by_ray(outline, point) and not holes.any(hole => is_inside_by_ray(hole, point)))
+
+    drawn = polygon.random_point(edit rng)
+    expect is_inside_by_ray(outline, drawn) and not holes.any(hole => is_inside_by_ray(hole, drawn))
+  }
+}
+
+// For small whole numbers and halves, nothing here is rounded.
+fn is_on_ring(corners: [Point], point: Point) -> Bool {
+  for i, a in corners {
+    b = corners[(i + 1) % corners.size]
+    (ax, ay, bx, by) = (a.x - point.x, a.y - point.y, b.x - point.x, b.y - point.y)
+    if ax * by == ay * bx and ax * bx + ay * by <= 0.0 { return true }
+  }
+
+  false
+}
+
+// Here rays pass through corners and along edges, and holes touch each other and the outline. Every
+// edge rises by 0, 1, 2 or 4, so the answer on the border is exact too.
+test "a lattice polygon has its whole border, and else just what's in the outline and in no hole" {
+  var rng = random.new(1), accepted = 0
+  outline = each(square(0, 4), ring([(0, 0), (4, 0), (4, 4), (2, 2), (0, 4)]))
+  for _ in 0..2000 {
+    holes = List.filled_by(rng.between(1, 2), _ => {
+      bottom = rng.below(3)
+      List.filled_by(rng.between(3, 4), _ => at(F64(rng.below(5)), F64(bottom + rng.below(3))))
+    })
+
+    if holes.any(hole => hole.all(corner => corner == hole[0])) {
+      expect Polygon.new(outline, holes) fails :no_area
+      continue
+    }
+
+    polygon = Polygon.new(outline, holes) catch :tangled_polygon { continue }
+    accepted += 1
+    for spot in 0..121 {
+      point = at(F64(spot % 11 - 1) / 2.0, F64(spot / 11 - 1) / 2.0)
+      is_on_border = is_on_ring(outline, point) or holes.any(hole => is_on_ring(hole, point))
+      is_in_hole = holes.any(hole => is_inside_by_ray(hole, point))
+      expect polygon.contains(point)
+        == (is_on_border or (is_inside_by_ray(outline, point) and not is_in_hole))
+    }
+  }
+
+  expect accepted > 300
+}
+
+test "an edge that a hole shares with the outline is border, whether it's upright or level" {
+  ell = Polygon.new(square(0, 10), [square(0, 5)])
+  expect ell.contains(each(at(0.0, 2.0), at(2.0, 0.0)))
+}

@@ -4,6 +4,7 @@ import math { pi }
 import random { Rng }
 import ../problem { Problem, check_finite, check_positive }
 import ./border { Border, RoundBorder, StraightBorder }
+import ./enclosure { is_enclosed, sides_of }
 import ./point { Bounds, Point, check_bounds, check_point, random_in_bounds, random_in_disc }
 import ./polygon { Edge, Polygon }
 
@@ -47,6 +48,13 @@ pub fn Region.disc(center: Point, radius: F64) -> Region fails Problem {
 // The corners of the outline and of each hole may go around in either direction. Edges may touch,
 // but not cross.
 pub fn Region.polygon(outline: [Point], holes: [List<Point>] = []) -> Region fails Problem {
+  claim if succeeds {
+    every point: Point {
+      result.contains(point)
+        == (result.bounds.contains(point) and is_enclosed(sides_of([outline] + holes), point))
+    }
+  }
+
   polygon = Polygon.new(outline, holes)
   Region { bounds: polygon.bounds, area: polygon.area, shape: :polygon(polygon) }
 }
