@@ -37,7 +37,7 @@ pub fn Polygon.new(outline: [Point], holes: [List<Point>]) -> Polygon fails Prob
   check_bounds(bounds)
 
   // This is how far rounding can move the place where an edge meets a level line.
-  slack = 8.0 * F64.epsilon() * max(bounds.left.abs(), bounds.right.abs())
+  slack = slack_between(bounds.left, bounds.right)
   pieces = cut_into_trapezoids(edges, slack)
   var area = 0.0, running_areas = List<F64>()
   for piece in pieces {
@@ -46,6 +46,8 @@ pub fn Polygon.new(outline: [Point], holes: [List<Point>]) -> Polygon fails Prob
   }
 
   if area <= slack * bounds.height() { fail :no_area }
+  check_holes_within(outline, holes, bounds)
+
   var rings: List<List<Point>> = [copy outline]
   rings.extend(holes)
   Polygon { bounds, area, edges, enclosure: Enclosure.new(rings), pieces, running_areas }
@@ -84,6 +86,25 @@ fn ring_edges(corners: [Point], is_hole: Bool) -> List<Edge> fails Problem {
   if is_clockwise == is_hole { return edges }
   edges.map(edge => Edge { from: edge.to, to: edge.from })
 }
+
+// Cutting doesn't notice a part of a hole that has no width. Beyond the outline, such a part would
+// add border, and the points along it would count as inside.
+fn check_holes_within(outline: [Point], holes: [List<Point>], bounds: Bounds) fails Problem {
+  if holes.is_empty() { return }
+  whole = Enclosure.new([copy outline])
+
+  // A corner that touches the outline may have been rounded to just beyond it.
+  (across, up) =
+    (slack_between(bounds.left, bounds.right), slack_between(bounds.bottom, bounds.top))
+  nudges = [(0.0, 0.0), (-across, 0.0), (across, 0.0), (0.0, -up), (0.0, up)]
+  for corner in holes.flatten() {
+    if not nudges.any(((x, y)) => whole.contains(Point { x: corner.x + x, y: corner.y + y })) {
+      fail :tangled_polygon
+    }
+  }
+}
+
+fn slack_between(low: F64, high: F64) -> F64 { 8.0 * F64.epsilon() * max(low.abs(), high.abs()) }
 
 fn bounds_of(edges: [Edge]) -> Bounds {
   far = F64.infinity()

@@ -160,3 +160,18 @@ test "an edge that a hole shares with the outline is border, whether it's uprigh
   ell = Polygon.new(square(0, 10), [square(0, 5)])
   expect ell.contains(each(at(0.0, 2.0), at(2.0, 0.0)))
 }
+
+test "a flat hole, or a hole's spike, can't add points beyond the outline" {
+  slanted = ring([(10, 10), (12, 20), (11, 15)])
+  level = ring([(10, 2), (12, 2), (11, 2)])
+  spiked = ring([(1, 1), (3, 1), (2, 2), (2, 9), (2, 2)])
+  expect Polygon.new(square(0, 4), [each(slanted, level, spiked)]) fails :tangled_polygon
+  expect Polygon.new(square(0, 30), [slanted, level]).area.is_near(900.0, 1e-12)
+}
+
+test "a hole's corner may be rounded to just beyond the outline" {
+  triangle = ring([(0, 0), (3, 0), (0, 3)])
+  x = 1.0 + F64(each(0..30)) / 30.0
+  tip = each(at(x, 3.0 - x + 4e-16), at(x, -1e-16))
+  expect Polygon.new(triangle, [[at(0.5, 0.5), tip, at(0.5, 1.0)]]) succeeds
+}
