@@ -8,6 +8,15 @@ pub data Point { x: F64, y: F64 }
 
 // Returns the straight-line distance. Every distance between points in the package is this one.
 pub fn Point.distance_to(self, other: Point) -> F64 {
+  // This is Pythagoras, to within rounding, for offsets whose squares the prover can follow.
+  spec dx = @x - other.x
+  spec dy = @y - other.y
+
+  claim if dx.abs() <= 1e25 and dy.abs() <= 1e25 {
+    result >= 0.0
+      and (result * result - (dx * dx + dy * dy)).abs() <= 1e-14 * (dx * dx + dy * dy) + 1e-50
+  }
+
   across = (@x - other.x).abs()
   up = (@y - other.y).abs()
 
@@ -15,6 +24,15 @@ pub fn Point.distance_to(self, other: Point) -> F64 {
   // less than either offset, so that's made true for those too.
   longer = if across > up { across } else { up }
   length = (across * across + up * up).sqrt()
+  proof squares_keep_order(length, longer)
+  prove if dx.abs() <= 1e25 and dy.abs() <= 1e25 {
+    length >= 0.0 and length * length >= (1.0 - 2e-15) * (dx * dx + dy * dy) - 1e-51
+  }
+
+  prove if dx.abs() <= 1e25 and dy.abs() <= 1e25 {
+    longer * longer <= (1.0 + 2e-15) * (dx * dx + dy * dy) + 1e-51
+  }
+
   if length < longer { longer } else { length }
 }
 
@@ -61,4 +79,8 @@ pub fn check_bounds(bounds: Bounds) fails Problem {
   (width, height) = (bounds.width(), bounds.height())
   if not (width * width + height * height).is_finite() { fail :region_too_large }
   if width <= 0.0 or height <= 0.0 or bounds.area() < F64.smallest_normal() { fail :no_area }
+}
+
+proof fn squares_keep_order(less: F64, more: F64) {
+  claim if 0.0 <= less <= more <= 1e25 { less * less <= more * more }
 }

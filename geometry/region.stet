@@ -33,7 +33,10 @@ pub fn Region.rectangle(left: F64, bottom: F64, right: F64, top: F64) -> Region 
 pub fn Region.disc(center: Point, radius: F64) -> Region fails Problem {
   claim if succeeds {
     every point: Point {
-      if result.contains(point) { point.distance_to(center) <= radius }
+      result.contains(point)
+        == (point.distance_to(center) <= radius
+          and center.x - radius <= point.x <= center.x + radius
+          and center.y - radius <= point.y <= center.y + radius)
     }
   }
 
