@@ -32,9 +32,12 @@ pub type Step = verdict.Step
 pub type Departure = verdict.Departure
 pub type Problem = problem.Problem
 
+// Each call that takes a seed `uses nothing`, so it can't read a clock or fresh random numbers.
+
 // Draws points that take no notice of each other (a Poisson process). `density` is their mean
 // number per unit of area.
-pub fn draw_independent(region: Region, density: F64, seed: Int) -> List<Point> fails Problem {
+pub fn draw_independent(region: Region, density: F64, seed: Int) -> List<Point> fails Problem
+    uses nothing {
   claim if succeeds {
     every point in result { region.contains(point) }
   }
@@ -44,7 +47,7 @@ pub fn draw_independent(region: Region, density: F64, seed: Int) -> List<Point> 
 }
 
 // Draws exactly `count` points that take no notice of each other.
-pub fn draw_exactly(region: Region, count: Size, seed: Int) -> List<Point> {
+pub fn draw_exactly(region: Region, count: Size, seed: Int) -> List<Point> uses nothing {
   claim result.size == count and every point in result { region.contains(point) }
 
   var rng = random.new(seed)
@@ -53,7 +56,8 @@ pub fn draw_exactly(region: Region, count: Size, seed: Int) -> List<Point> {
 
 // Draws offspring gathered around hidden parents. Parents beyond the border, however far, send
 // their share of offspring into the region.
-pub fn draw_clustered(region: Region, model: Clusters, seed: Int) -> Families fails Problem {
+pub fn draw_clustered(region: Region, model: Clusters, seed: Int) -> Families fails Problem
+    uses nothing {
   claim if succeeds {
     every point in result.points() { region.contains(point) }
   }
@@ -85,7 +89,7 @@ pub fn draw_spaced(
   model: Spacing,
   seed: Int,
   effort: Effort = Effort {},
-) -> List<Point> fails Problem {
+) -> List<Point> fails Problem uses nothing {
   claim if succeeds {
     every point in result { region.contains(point) }
   }
@@ -146,7 +150,7 @@ pub fn test_pattern(
   points: [Point],
   seed: Int,
   options: TestOptions = TestOptions {},
-) -> Report fails Problem {
+) -> Report fails Problem uses nothing {
   spec tested_at = options.distances else default_distances(region, points.size)
 
   // The verdict comes from the rank of the pattern's K among those of all the simulations.
