@@ -95,3 +95,10 @@ test "for independent points, K averages the area of a circle in a region of any
 expect default_distances(plot(), 100).size == 50
 expect default_distances(plot(), 100)[49] == 2.5
 expect default_distances(plot(), 1_000_000)[49].is_near(0.178, 0.001)
+
+test "the default distances go in even steps to a quarter of the region's width" {
+  wide = Region.rectangle(0.0, 0.0, 900.0, 200.0)
+  tall = Region.rectangle(0.0, 0.0, 200.0, 900.0)
+  frame = Region.polygon(square(0, 250), [square(50, 200)])
+  expect default_distances(each(wide, tall, frame), 100) == List.filled_by(50, i => F64(i + 1))
+}

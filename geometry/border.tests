@@ -43,3 +43,12 @@ test "it's right at corners, and on slanted edges where rounding picks the side"
     expect share(park(), center, radius).is_near(share_by_walking(park(), center, radius), 0.002)
   }
 }
+
+test "it agrees with walking around the circle in an oblong away from the origin" {
+  var rng = random.new(2)
+  region = Region.rectangle(-20.0, 7.0, -8.0, 11.0)
+  for _ in 0..100 {
+    (center, radius) = (region.random_point(edit rng), 8.0 * rng.float())
+    expect share(region, center, radius).is_near(share_by_walking(region, center, radius), 0.002)
+  }
+}

@@ -19,3 +19,22 @@ test "a long, thin box gets no more cells than were asked for" {
   grid = Grid.new(Bounds { left: 0.0, bottom: 0.0, right: 1e-9, top: 1e9 }, 100.0, 0.0)
   expect grid.cells.size == 100
 }
+
+test "oblong cells cover a box away from the origin, and each holds its own middle" {
+  grid = Grid.new(Bounds { left: -20.0, bottom: 7.0, right: -8.0, top: 17.0 }, 100.0, 4.0)
+  expect grid.cells.size == 6 and grid.cell_area() == 20.0
+  (column, row) = (each(0..3), each(0..2))
+  (left, bottom) = (-20.0 + 4.0 * F64(column), 7.0 + 5.0 * F64(row))
+  cell = grid.cell_of(at(left + 2.0, bottom + 2.5))
+  expect cell == 3 * row + column
+  expect grid.cell_bounds(cell) == Bounds { left, bottom, right: left + 4.0, top: bottom + 5.0 }
+}
+
+test "a neighbor whose distance rounds down to the reach is found in the cell beyond" {
+  var grid = Grid.new(Bounds { left: 0.0, bottom: 0.0, right: 8.0, top: 8.0 }, 64.0, 0.0)
+  neighbor = at(1.0 - 1e-16, 0.0)
+  grid.cells[grid.cell_of(neighbor)].push(neighbor)
+  var found = List<F64>()
+  grid.each_distance(at(7.0, 0.0), 6.0, distance => found.push(distance))
+  expect found == [6.0]
+}

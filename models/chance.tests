@@ -34,6 +34,13 @@ test "each part of a region gets its share of the points" {
   }
 }
 
+test "a disc's points reach all the way to its rim" {
+  var rng = random.new(5)
+  center = at(-20.0, 7.0)
+  points = scatter(Region.disc(center, 10.0), 20_000, edit rng)
+  expect averages(points.map(point => F64(Int(point.distance_to(center) > 9.95))), 0.009975)
+}
+
 test "a sliver that fills a billionth of its box is drawn in at once" {
   var rng = random.new(3)
   sliver = Region.polygon(ring([(0, 0), (1, 0), (1_000_000_000, 1_000_000_000)]))

@@ -74,6 +74,23 @@ test "it agrees with the model's definition on points and close pairs" {
   expect averages(extra_points, 0.0) and averages(extra_pairs, 0.0)
 }
 
+test "it agrees with the model's definition in an oblong away from the origin" {
+  region = Region.rectangle(-20.0, 7.0, -8.0, 12.0)
+  model = Spacing { activity: 0.2, repulsion: Repulsion { range: 2.0, factor: 0.5 } }
+  upper_left = Bounds { left: -20.0, bottom: 10.0, right: -15.0, top: 12.0 }
+  var extra_points = List<F64>(), extra_in_part = List<F64>()
+  for seed in 0..500 {
+    ours = sample(region, model, seed, Effort { sweeps: 40, margin: 0.0 })
+    plain = sample_by_rejection(region, model, seed)
+    extra_points.push(F64(ours.size - plain.size))
+    extra_in_part.push(
+      F64(ours.count(p => upper_left.contains(p)) - plain.count(p => upper_left.contains(p)))
+    )
+  }
+
+  expect averages(extra_points, 0.0) and averages(extra_in_part, 0.0)
+}
+
 // Scaled particle theory gives the activity at which hard discs cover a given share of the plane.
 test "hard discs reach the density that physics predicts" {
   cover = each(0.2, 0.4)
