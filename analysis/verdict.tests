@@ -47,6 +47,48 @@ test "a curve that only touches the envelope still has scales" {
   expect report.scales == [Scale { departure: :clumped, from: 1.0, to: 2.0 }]
 }
 
+test "a curve that only touches the envelope is labeled by the side that it touches" {
+  simulated: List<List<F64>> = [[1.0, 0.0], [0.0, 1.0], [0.0, 0.0], [0.0, 0.0]]
+  above = judge([1.0, 2.0], [1.0, 1.0], simulated, 0.2, each(:clumped, :either))
+  expect above.steps.all(step => step.high == 1.0)
+  expect above.scales == [Scale { departure: :clumped, from: 1.0, to: 2.0 }]
+
+  flipped = simulated.map(curve => curve.map(value => -value))
+  below = judge([1.0, 2.0], [-1.0, -1.0], flipped, 0.2, each(:spaced, :either))
+  expect below.steps.all(step => step.low == -1.0)
+  expect below.scales == [Scale { departure: :spaced, from: 1.0, to: 2.0 }]
+}
+
+test "the envelope spans the curves that wouldn't be significant if they were observed" (
+  seed: Int,
+  side: Side,
+) {
+  var rng = random.new(seed)
+  curves = List.filled_by(10, _ => List.filled_by(5, _ => F64(rng.below(12))))
+  level = F64(rng.between(1, 9)) / 10.0
+  var ordinary = List<List<F64>>()
+  for i, curve in curves {
+    others = curves[..i] + curves[i + 1..]
+    if not judge(distances, curve, others, level, side).is_significant { ordinary.push(curve) }
+  }
+
+  expect F64(10 - ordinary.size) / 10.0 <= level
+  for i, step in judge(distances, curves[0], curves[1..], level, side).steps {
+    values = ordinary.map(curve => curve[i])
+    if side == :clumped {
+      expect step.low == -F64.infinity()
+    } else {
+      expect step.low == values.min()
+    }
+
+    if side == :spaced {
+      expect step.high == F64.infinity()
+    } else {
+      expect step.high == values.max()
+    }
+  }
+}
+
 test "the scales and the envelope agree with the verdict" (seed: Int, side: Side) {
   check_random_curves(seed, side)
 }
