@@ -26,14 +26,16 @@ pub fn StraightBorder.new(edges: [Edge], center: Point, reach: F64) -> StraightB
     if may_be_within(edge, center, reach) { walls.push(Wall.new(edge, center)) }
   }
 
-  walls.sort_by(wall => wall.nearest)
+  // Their angles are added in this order. It mustn't depend on how the edges were listed, or
+  // rounding could break the tie between a pattern and its mirror image.
+  walls.sort_by(wall => (wall.nearest, wall.farthest, wall.offset, wall.angle))
 
   // On or very near the border, rounding decides which side of an edge the point is on. Adding up
   // the angles of all the edges makes that choice cancel out in `share_inside`.
   var inside_angle = tau
   if walls.first() is some(wall)
       and wall.nearest <= 1e-9 * (center.x.abs() + center.y.abs() + wall.farthest) {
-    inside_angle = math.sum_of(edges, edge => Wall.new(edge, center).angle)
+    inside_angle = math.exact_sum(edges.map(edge => Wall.new(edge, center).angle))
   }
 
   StraightBorder { inside_angle, walls }
@@ -84,11 +86,14 @@ fn Wall.new(edge: Edge, center: Point) -> Wall {
   (along_x, along_y) = ((edge.to.x - edge.from.x) / length, (edge.to.y - edge.from.y) / length)
   (start, end) = (ax * along_x + ay * along_y, bx * along_x + by * along_y)
 
-  // The nearer end gives the offset with less rounding.
+  // The nearer end gives the offset with less rounding. A tie favors neither end.
+  (at_start, at_end) = (ax * along_y - ay * along_x, bx * along_y - by * along_x)
   offset = if start.abs() < end.abs() {
-    ax * along_y - ay * along_x
+    at_start
+  } else if end.abs() < start.abs() {
+    at_end
   } else {
-    bx * along_y - by * along_x
+    (at_start + at_end) / 2.0
   }
 
   past_foot = max(0.0, max(start, -end))

@@ -1,5 +1,5 @@
 import random
-import ../tests/samples { at, park, plot, pond, regions }
+import ../tests/samples { at, park, plot, pond, regions, ring, square }
 import ./region { Region, border_near }
 
 fn share(region: Region, center: Point, radius: F64) -> F64 {
@@ -50,5 +50,19 @@ test "it agrees with walking around the circle in an oblong away from the origin
   for _ in 0..100 {
     (center, radius) = (region.random_point(edit rng), 8.0 * rng.float())
     expect share(region, center, radius).is_near(share_by_walking(region, center, radius), 0.002)
+  }
+}
+
+// On a lattice, a point is often on the border, or just as near to two edges.
+test "a point and its mirror images get the same share, to the last digit" {
+  diamond = ring([(5, 3), (7, 5), (5, 7), (3, 5)])
+  region = each(plot(), Region.polygon(square(0, 10), [diamond]))
+  lattice = List.filled_by(41 * 41, i => at(F64(i % 41) / 4.0, F64(i / 41) / 4.0))
+  for center in lattice.filter(point => region.contains(point)) {
+    for radius in [0.5, 1.7, 3.0, 4.1] {
+      own = share(region, center, radius)
+      expect share(region, at(10.0 - center.x, center.y), radius) == own
+      expect share(region, at(center.y, center.x), radius) == own
+    }
   }
 }
