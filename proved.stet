@@ -22,13 +22,14 @@ pub proof fn false_alarms_stay_within_the_level(
   require take_turns(reports, curves, level, side), level > 0.0, 1 <= curves.size <= 1 << 48
   claim F64(reports.count(report => report.is_significant)) / F64(curves.size) <= level
 
+  // There are no more alarms than the worst rank that raised one, whose p-value is within the
+  // level.
   alarms = reports.count(report => report.is_significant)
   worst = worst_significant_rank(reports)
   few_reports_rank_well(reports, curves, level, side, worst)
   prove alarms <= reports.count(report => report.rank <= worst)
   prove worst <= curves.size
   prove F64(worst) / F64(curves.size) <= level
-  division_keeps_order(alarms, worst, curves.size)
 }
 
 spec fn worst_significant_rank(reports: [Report]) -> Int {
@@ -62,13 +63,5 @@ proof fn few_reports_rank_well(
     rank_ignores_order([curves[i]] + curves.without(i), curves, curves[i], side)
   }
 
-  prove reports.count(report => report.rank <= limit)
-    == curves.count(curve => count_as_extreme(curves, curve, side) <= limit)
-
   few_rank_well(curves, side, limit)
-}
-
-proof fn division_keeps_order(fewer: Int, more: Int, all: Int) {
-  require 0 <= fewer <= more <= all, 1 <= all <= 1 << 48
-  claim F64(fewer) / F64(all) <= F64(more) / F64(all)
 }

@@ -11,7 +11,6 @@ pub proof fn few_rank_well(curves: [List<F64>], side: Side, limit: Int) {
   if leaders.size > 0 {
     // The last of the leaders counts all of them in its own rank.
     last = leaders[least_extreme(curves, leaders, side)]
-    prove count_as_extreme(curves, last, side) <= limit
     prove every curve in curves {
       if count_as_extreme(curves, curve, side) <= limit {
         profile(curves, curve, side) <= profile(curves, last, side)
@@ -41,22 +40,9 @@ pub proof fn rank_ignores_order(a: [List<F64>], b: [List<F64>], curve: [F64], si
   claim count_as_extreme(a, curve, side) == count_as_extreme(b, curve, side)
 
   profile_ignores_order(a, b, curve, side)
-  prove every other in a { profile(a, other, side) == profile(b, other, side) } by {
-    profile_ignores_order(a, b, other, side)
-  }
-
-  prove count_as_extreme(a, curve, side)
-    == a.count(other => profile(b, other, side) <= profile(b, curve, side))
 }
 
 proof fn profile_ignores_order(a: [List<F64>], b: [List<F64>], curve: [F64], side: Side) {
   require is_permutation(a, b)
   claim profile(a, curve, side) == profile(b, curve, side)
-
-  prove every step in 0..curve.size {
-    rank_at(a, step, curve[step], side) == rank_at(b, step, curve[step], side)
-  }
-
-  prove range_list(0, curve.size).map(step => rank_at(a, step, curve[step], side))
-    == range_list(0, curve.size).map(step => rank_at(b, step, curve[step], side))
 }

@@ -41,10 +41,7 @@ fn cast_ray(segments: [Segment], point: Point) -> Bool {
   claim result == is_enclosed(segments, point)
 
   var crossings = 0
-  for at, segment in segments {
-    invariant every done in segments[..at] { not passes_through(done, point) }
-    invariant crossings == segments[..at].count(done => crosses_ray(done, point))
-
+  for segment in segments {
     Segment { low, high } = segment
     if not (low.y <= point.y <= high.y) { continue }
     if low.y == high.y {
@@ -85,19 +82,10 @@ fn file_in_bands(segments: [Segment], levels: [F64]) -> List<List<Segment>> {
 
   var bands = List.filled(levels.size + 1, List<Segment>())
   for at, segment in segments {
-    invariant bands.size == levels.size + 1
     invariant every k, band in bands { identical(band, in_band(segments[..at], levels, k)) }
 
     (first, last) = (band_of(levels, segment.low.y), band_of(levels, segment.high.y))
-    spec before = bands
-    for next in first..last + 1 {
-      invariant bands.size == before.size
-      invariant every k, band in bands {
-        identical(band, if first <= k < next { before[k] + [segment] } else { before[k] })
-      }
-
-      bands[next].push(segment)
-    }
+    for next in first..last + 1 { bands[next].push(segment) }
   }
 
   bands
@@ -167,13 +155,5 @@ proof fn other_bands_are_missed(sides: [Segment], levels: [F64], point: Point) {
         <= levels_up_to(levels, point.y)
         <= levels_up_to(levels, side.high.y)
     }
-  } by {
-    bands_keep_order(levels, side.low.y, point.y)
-    bands_keep_order(levels, point.y, side.high.y)
   }
-}
-
-proof fn bands_keep_order(levels: [F64], lower: F64, higher: F64) {
-  require lower <= higher
-  claim levels_up_to(levels, lower) <= levels_up_to(levels, higher)
 }

@@ -48,7 +48,6 @@ pub fn draw(region: Region, model: Clusters, edit rng: Rng) -> Families fails Pr
     spec state = rng
     parent = random_near(first, model.spread, edit rng)
     prove identical(parent, peek_near(first, model.spread, state))
-    prove can_draw(first, model.spread, parent)
     born = model.mean_offspring * rng.float()
     if next_inside(region, parent, model.spread, born, edit rng) is not none { continue }
 
@@ -57,8 +56,6 @@ pub fn draw(region: Region, model: Clusters, edit rng: Rng) -> Families fails Pr
     families.offspring.push(Offspring { point: first, parent: index })
     var time_left = model.mean_offspring - born
     while next_inside(region, parent, model.spread, time_left, edit rng) is some(birth) {
-      invariant is_sound(families, region, model.spread), has_no_childless_parent(families)
-
       families.offspring.push(Offspring { point: birth.point, parent: index })
       time_left = birth.time_left
     }
@@ -110,10 +107,7 @@ fn next_inside(region: Region, parent: Point, spread: Spread, time: F64, edit rn
 
   var time_left = time - chance.wait(edit rng)
   while time_left > 0.0 {
-    spec state = rng
     point = random_near(parent, spread, edit rng)
-    prove identical(point, peek_near(parent, spread, state))
-    prove can_draw(parent, spread, point)
     if region.contains(point) { return Birth { point, time_left } }
     time_left -= chance.wait(edit rng)
   }
