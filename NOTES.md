@@ -5,11 +5,15 @@
   evenly over the same region. So a pattern whose density follows a trend counts as clumped.
 - **One side or both?** The spec tests for "more clumped than chance", and also reports spacing. So
   the test looks both ways unless the caller asks for one.
+- **What is a tie?** Values that are equal to the last digit, since a tolerance wouldn't put the
+  curves in one order. So a copy of a pattern that was shifted or turned, with its coordinates
+  rounded, may not tie with it.
 
 ## Rules that must always hold
 1. Every point that I get back lies inside my region.
 2. Each clustered point names the parent that it was scattered from, even one beyond the border.
-3. No two points are ever closer than the hard minimum distance that I set.
+3. No two points are ever closer than the hard minimum distance that I set, whether as
+   `min_distance` or as a repulsion with a factor of 0.
 4. A pattern looks the same at the border as in the middle.
 5. The verdict comes from my pattern's exact rank among the simulations, over all distances
    together, and a simulation that ties with it counts against significance.

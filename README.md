@@ -81,7 +81,9 @@ looking at many distances doesn't add false alarms. `TestOptions` sets the `simu
 
 - K is a running total, so a scale can reach past the distance at which points interact.
 - A trend in density counts as clumping, and so can coordinates that were rounded until they coincide.
-- To test against another model, or with another curve, pass the curves to `compare_curves`:
+- To test against another model, or with another curve, pass the curves to `compare_curves`. Values
+  only tie if they're equal to the last digit, so a curve of your own mustn't depend on the order of
+  the points.
 ```stet
 distances = pointpatterns.default_distances(plot, trees.size)
 observed = pointpatterns.ripley_k(plot, trees, distances)
@@ -107,23 +109,31 @@ bench/main.stet gave these times on four cores. Only `test_pattern` uses more th
 
 ## How far it's checked
 **Proved,** for every call that returns:
-- Every drawn point passes its region's `contains`. For a rectangle that means that it's between the
-  four sides, and for a disc that its `distance_to` the center is at most the radius.
-- `draw_exactly` returns as many points as were asked for.
-- Each clustered point's `parent` is a valid index into `parents`.
-- In `compare_curves`, the rank is exactly the number of curves that are at least as extreme as the
-  observed one, counting itself and every tie. The p-value and `is_significant` follow from that rank.
 
-**Checked on every call:** no two spaced points are closer than `min_distance`, as `distance_to`
-measures it. `draw_spaced` would panic rather than return such a pair, and the check is proved to miss
-none.
+| What's proved | Where the proof stops, and tests take over |
+|-|-|
+| Every drawn point is inside its region. In a rectangle it's between the four sides, and in a disc within the radius. In a polygon it's on one of your edges, or a ray from it crosses an odd number of them, holes included | The formula for where an edge meets the ray. That tangled outlines and holes are refused, which is what makes "odd" mean "in the outline and in no hole" |
+| `draw_exactly` returns as many points as were asked for | How many the other models return |
+| Each clustered point is one draw of the spread away from the parent that it names, and each parent is named | How far such a draw goes, even that it stays within a `:disc`'s radius |
+| `draw_spaced` starts its chain with the sweeps that were asked for, and with the whole margin on all four sides | What the chain does, and that the default effort is enough |
+| In `test_pattern` and `compare_curves`, the rank is exactly the number of curves that are at least as extreme as the observed one, counting itself and every tie. The p-value and `is_significant` follow from it | That patterns which should tie get the same K, as the same points do in another order, or mirrored |
+| `test_pattern` ranks the pattern's K among those of all its simulations. Each has as many points, in the same region, measured in the same way | K itself, and its correction |
+| If any curves take turns as the observed one, the share that's called significant is at most the level | That simulations are independent and evenly spread, which makes that share the chance of a false alarm |
+| A report shows the curve that was ranked, and has scales exactly when it's significant | Where the scales lie and which way they point, and the envelope |
+| A test refuses bad input, and gives good input a verdict unless a value of K isn't finite | That K is finite, and that good regions and models are accepted |
+| `distance_to` agrees with Pythagoras to 13 digits, for distances from 1e-18 to 1e25 | Shorter and longer ones |
 
-**Only tested:**
-- Which points a polygon contains, the formula for a distance, and that good input is accepted.
-- That a point's parent is the one that it came from.
-- That each model has the right distribution, at the border too. They're compared with slow textbook
-  samplers and with known formulas.
-- K and its correction, the envelope and the scales.
-- That `test_pattern` gives `compare_curves` the right curves, and that its false alarms match the
-  level.
-- That a seed repeats its result.
+**Checked on every call:** no two spaced points are closer than `min_distance`, or than the `range` of
+a repulsion whose `factor` is 0, as `distance_to` measures it. `draw_spaced` would panic rather than
+return such a pair, and the check is proved to miss none.
+
+**Checked by the compiler:** no call that takes a seed reads a clock, fresh random numbers or anything
+else from outside.
+
+**Only tested,** besides the table's right-hand column:
+- That each model has the right distribution. They're compared with slow textbook samplers and with
+  known formulas.
+- That a pattern looks the same at the border as in the middle. A small region is compared with a
+  window in a large one.
+- That false alarms come as often as the level says, and that real clumping and spacing are found.
+- That a seed repeats its result, and another seed gives another.
