@@ -69,7 +69,13 @@ pub fn overall_ranks(curves: [List<F64>], steps: Size, side: Side) -> List<Int> 
     invariant every j in 0..i { ranks[j] == count_as_extreme(curves, curves[j], side) }
 
     rank = count_up_to(in_order, own)
-    proof profiles_give_rank(curves, profiles, i, side)
+
+    // Sorting the profiles changes no count.
+    prove rank == profiles.count(other => other <= profiles[i])
+    prove rank == count_as_extreme(curves, curves[i], side) by {
+      profiles_give_rank(curves, profiles, i, side)
+    }
+
     ranks.push(rank)
   }
 
