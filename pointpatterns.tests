@@ -225,3 +225,8 @@ test "a slit of no width breaks no tie" {
     expect ripley_k(slit, pair, [2.0]) == ripley_k(whole, pair, [2.0])
   }
 }
+
+test "trees that stand exactly on a slanted border can be measured" {
+  wedge = Region.polygon(ring([(0, 0), (100, 0), (100, 100)]))
+  expect ripley_k(wedge, [at(7.0, 7.0), at(55.0, 55.0)], [10.0]) == [0.0]
+}
