@@ -126,6 +126,17 @@ fn is_on_ring(corners: [Point], point: Point) -> Bool {
   false
 }
 
+test "with whole coordinates, every lattice point of an edge is border, at any slope" (seed: Int) {
+  var rng = random.new(seed)
+  (x, y) = (rng.between(-9_000_000, 9_000_000) * rng.below(2), rng.between(-100, 100))
+  (run, rise, steps) = (rng.between(-500, 500), rng.between(1, 500), rng.between(2, 200))
+  on_edge = ring(List.filled_by(steps + 1, i => (x + i * run, y + i * rise)))
+  triangle = [on_edge[0], on_edge[steps], at(F64(x + each(-50, 50)), F64(y))]
+  alone = Polygon.new(triangle, [])
+  around = Polygon.new(square(-10_000_000, 10_000_000), [triangle])
+  for point in on_edge { expect alone.contains(point) and around.contains(point) }
+}
+
 // Here rays pass through corners and along edges, and holes touch each other and the outline. Every
 // edge rises by 0, 1, 2 or 4, so the answer on the border is exact too.
 test "a lattice polygon has its whole border, and else just what's in the outline and in no hole" {
