@@ -33,8 +33,9 @@ pub fn Enclosure.contains(self, point: Point) -> Bool {
 }
 
 // Returns where a line is at height y. It's exact at both ends, and all along an upright line.
+// It multiplies before it divides, which makes it exact at whole coordinates on the line too.
 pub fn x_at(low: Point, high: Point, y: F64) -> F64 {
-  if y == high.y { high.x } else { low.x + (high.x - low.x) * ((y - low.y) / (high.y - low.y)) }
+  if y == high.y { high.x } else { low.x + (high.x - low.x) * (y - low.y) / (high.y - low.y) }
 }
 
 fn cast_ray(segments: [Segment], point: Point) -> Bool {

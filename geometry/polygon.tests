@@ -137,8 +137,7 @@ test "with whole coordinates, every lattice point of an edge is border, at any s
   for point in on_edge { expect alone.contains(point) and around.contains(point) }
 }
 
-// Here rays pass through corners and along edges, and holes touch each other and the outline. Every
-// edge rises by 0, 1, 2 or 4, so the answer on the border is exact too.
+// Here rays pass through corners and along edges, and holes touch each other and the outline.
 test "a lattice polygon has its whole border, and else just what's in the outline and in no hole" {
   var rng = random.new(1), accepted = 0
   outline = each(square(0, 4), ring([(0, 0), (4, 0), (4, 4), (2, 2), (0, 4)]))
