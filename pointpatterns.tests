@@ -230,3 +230,9 @@ test "trees that stand exactly on a slanted border can be measured" {
   wedge = Region.polygon(ring([(0, 0), (100, 0), (100, 100)]))
   expect ripley_k(wedge, [at(7.0, 7.0), at(55.0, 55.0)], [10.0]) == [0.0]
 }
+
+test "a hole whose edges cross is refused, even if one of its loops lies in a bay" {
+  horseshoe = ring([(0, 0), (10, 0), (10, 10), (7, 10), (7, 3), (3, 3), (3, 10), (0, 10)])
+  bow_tie = ring([(3, 5), (7, 5), (2, 0), (8, 0)])
+  expect Region.polygon(horseshoe, [bow_tie]) fails :tangled_polygon
+}
