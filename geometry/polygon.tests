@@ -166,6 +166,31 @@ test "a lattice polygon has its whole border, and else just what's in the outlin
   expect accepted > 300
 }
 
+// Most of these are tangled, and their rings cross at each other's corners, where it's hard to see.
+test "whatever rings are accepted, points are drawn in the outline and in no hole" {
+  var rng = random.new(1), accepted = 0
+  (outline, given): (List<Point>, List<List<Point>>) = each(
+    (ring([(0, 0), (4, 0), (4, 4), (2, 2), (0, 4)]), []),
+    (square(0, 4), [ring([(0, 4), (4, 4), (4, 3), (0, 3)])]),
+    (square(0, 4) + ring([(0, 0), (1, 0), (0, 1)]), []),
+  )
+
+  for _ in 0..20_000 {
+    corners = rng.between(3, 5)
+    holes = given + [List.filled_by(corners, _ => at(F64(rng.below(5)), F64(rng.below(5))))]
+    polygon = Polygon.new(outline, holes) catch :tangled_polygon | :no_area { continue }
+    accepted += 1
+    for _ in 0..40 {
+      drawn = polygon.random_point(edit rng)
+      expect is_inside_by_ray(outline, drawn)
+      expect not holes.any(hole => is_inside_by_ray(hole, drawn))
+    }
+  }
+
+  // The last outline goes around one corner twice, so no hole can make it right.
+  if outline.size > 5 { expect accepted == 0 } else { expect accepted > 1000 }
+}
+
 test "an edge that a hole shares with the outline is border, whether it's upright or level" {
   ell = Polygon.new(square(0, 10), [square(0, 5)])
   expect ell.contains(each(at(0.0, 2.0), at(2.0, 0.0)))
