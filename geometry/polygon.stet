@@ -50,6 +50,14 @@ pub fn Polygon.new(outline: [Point], holes: [List<Point>]) -> Polygon fails Prob
 
   var rings: List<List<Point>> = [copy outline]
   rings.extend(holes)
+
+  // When the rings are cut together, one that crosses itself can be made up for by another.
+  if not holes.is_empty() {
+    for ring in rings {
+      _ = cut_into_trapezoids(ring_edges(ring, is_hole: false), slack)
+    }
+  }
+
   Polygon { bounds, area, edges, enclosure: Enclosure.new(rings), pieces, running_areas }
 }
 
