@@ -231,8 +231,16 @@ test "trees that stand exactly on a slanted border can be measured" {
   expect ripley_k(wedge, [at(7.0, 7.0), at(55.0, 55.0)], [10.0]) == [0.0]
 }
 
+fn horseshoe() -> List<Point> {
+  ring([(0, 0), (10, 0), (10, 10), (7, 10), (7, 3), (3, 3), (3, 10), (0, 10)])
+}
+
 test "a hole whose edges cross is refused, even if one of its loops lies in a bay" {
-  horseshoe = ring([(0, 0), (10, 0), (10, 10), (7, 10), (7, 3), (3, 3), (3, 10), (0, 10)])
   bow_tie = ring([(3, 5), (7, 5), (2, 0), (8, 0)])
-  expect Region.polygon(horseshoe, [bow_tie]) fails :tangled_polygon
+  expect Region.polygon(horseshoe(), [bow_tie]) fails :tangled_polygon
+}
+
+test "a flat hole that spans a bay doesn't bring the bay into the region" {
+  region = Region.polygon(horseshoe(), [ring([(1, 6), (9, 6), (2, 6)])])
+  expect ripley_k(region, [at(2.0, 6.0), at(5.0, 6.0)], [4.0]) fails :point_outside(1)
 }
