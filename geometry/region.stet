@@ -58,6 +58,13 @@ pub fn Region.polygon(outline: [Point], holes: [List<Point>] = []) -> Region fai
     }
   }
 
+  // No hole, however it's drawn, adds a point that the outline alone wouldn't have.
+  claim if succeeds {
+    every point: Point {
+      if result.contains(point) { is_enclosed(sides_of([outline]), point) }
+    }
+  }
+
   polygon = Polygon.new(outline, holes)
   Region { bounds: polygon.bounds, area: polygon.area, shape: :polygon(polygon) }
 }
