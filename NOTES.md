@@ -24,6 +24,7 @@
 - A point that's within rounding of a slanted or curved border may count as on either side of it.
   But with whole coordinates, one that's exactly on an edge of up to 90 million units is inside.
 - Every edge of a polygon is border, and so is inside, even one that a hole shares with the outline.
+  But nothing beyond the outline is, even where a hole with no width passes over a bay.
 - For K, a neighbor at exactly the distance counts. For spacing, a pair at exactly `min_distance` or
   `range` is allowed and costs nothing.
 - In K's border correction, a neighbor stands in for at most 100.

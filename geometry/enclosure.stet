@@ -6,6 +6,8 @@ import ./point { Point }
 // An edge of a ring, with its lower end first.
 pub data Segment { low: Point, high: Point }
 
+pub type Place = inside | on_edge | outside
+
 // A level line through each corner cuts the plane into bands. Each lists the segments that touch
 // it.
 pub type Enclosure {
@@ -24,8 +26,8 @@ pub fn Enclosure.new(rings: [List<Point>]) -> Enclosure {
   Enclosure { bands: file_in_bands(segments, levels), levels, segments: proof_only(segments) }
 }
 
-pub fn Enclosure.contains(self, point: Point) -> Bool {
-  claim result == is_enclosed(@segments, point)
+pub fn Enclosure.locate(self, point: Point) -> Place {
+  claim result == place_among(@segments, point)
 
   band = band_of(@levels, point.y)
   proof other_bands_are_missed(@segments, @levels, point)
@@ -38,23 +40,23 @@ pub fn x_at(low: Point, high: Point, y: F64) -> F64 {
   if y == high.y { high.x } else { low.x + (high.x - low.x) * (y - low.y) / (high.y - low.y) }
 }
 
-fn cast_ray(segments: [Segment], point: Point) -> Bool {
-  claim result == is_enclosed(segments, point)
+fn cast_ray(segments: [Segment], point: Point) -> Place {
+  claim result == place_among(segments, point)
 
   var crossings = 0
   for segment in segments {
     Segment { low, high } = segment
     if not (low.y <= point.y <= high.y) { continue }
     if low.y == high.y {
-      if low.x <= point.x <= high.x or high.x <= point.x <= low.x { return true }
+      if low.x <= point.x <= high.x or high.x <= point.x <= low.x { return :on_edge }
     } else {
       x = x_at(low, high, point.y)
-      if point.x == x { return true }
+      if point.x == x { return :on_edge }
       crossings += Int(point.x < x and point.y < high.y)
     }
   }
 
-  crossings % 2 == 1
+  if crossings % 2 == 1 { :inside } else { :outside }
 }
 
 fn segments_of(corners: [Point]) -> List<Segment> {
@@ -101,10 +103,10 @@ fn band_of(levels: [F64], y: F64) -> Size {
 
 // The claims are written in terms of these definitions, which try every edge.
 
-// A point is enclosed if it's on an edge, or if a ray from it crosses an odd number of them.
-pub spec fn is_enclosed(sides: [Segment], point: Point) -> Bool {
-  sides.any(side => passes_through(side, point))
-    or sides.count(side => crosses_ray(side, point)) % 2 == 1
+// A point that's on no edge is inside if a ray from it crosses an odd number of them.
+pub spec fn place_among(sides: [Segment], point: Point) -> Place {
+  if sides.any(side => passes_through(side, point)) { return :on_edge }
+  if sides.count(side => crosses_ray(side, point)) % 2 == 1 { :inside } else { :outside }
 }
 
 pub spec fn sides_of(rings: [List<Point>]) -> [Segment] {
@@ -147,8 +149,8 @@ spec fn in_band(sides: [Segment], levels: [F64], band: Int) -> [Segment] {
 }
 
 proof fn other_bands_are_missed(sides: [Segment], levels: [F64], point: Point) {
-  claim is_enclosed(in_band(sides, levels, levels_up_to(levels, point.y)), point)
-    == is_enclosed(sides, point)
+  claim place_among(in_band(sides, levels, levels_up_to(levels, point.y)), point)
+    == place_among(sides, point)
 
   prove every side in sides {
     if side.low.y <= point.y <= side.high.y {

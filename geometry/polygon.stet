@@ -21,14 +21,16 @@ pub type Polygon {
   pub readonly bounds: Bounds,
   pub readonly area: F64,
   pub readonly edges: List<Edge>,
-  pub readonly enclosure: Enclosure,
+  pub readonly outline: Enclosure,
+  pub readonly holes: Enclosure,
   pieces: List<Trapezoid>,   // These go from the lowest strip to the highest.
   running_areas: List<F64>,  // For each piece, the area of it and all those before it.
 }
 
 pub fn Polygon.new(outline: [Point], holes: [List<Point>]) -> Polygon fails Problem {
   claim if succeeds {
-    identical(result.enclosure.segments, sides_of([outline] + holes))
+    identical(result.outline.segments, sides_of([outline]))
+      and identical(result.holes.segments, sides_of(holes))
   }
 
   var edges = ring_edges(outline, is_hole: false)
@@ -46,22 +48,23 @@ pub fn Polygon.new(outline: [Point], holes: [List<Point>]) -> Polygon fails Prob
   }
 
   if area <= slack * bounds.height() { fail :no_area }
-  check_holes_within(outline, holes, bounds)
-
-  var rings: List<List<Point>> = [copy outline]
-  rings.extend(holes)
-
-  // When the rings are cut together, one that crosses itself can be made up for by another.
-  if not holes.is_empty() {
-    for ring in rings {
-      _ = cut_into_trapezoids(ring_edges(ring, is_hole: false), slack)
-    }
+  check_rings_alone(outline, holes, slack)
+  whole = Enclosure.new([copy outline])
+  check_holes_within(whole, holes, bounds)
+  Polygon {
+    bounds,
+    area,
+    edges,
+    outline: whole,
+    holes: Enclosure.new(holes),
+    pieces,
+    running_areas,
   }
-
-  Polygon { bounds, area, edges, enclosure: Enclosure.new(rings), pieces, running_areas }
 }
 
-pub fn Polygon.contains(self, point: Point) -> Bool { @enclosure.contains(point) }
+pub fn Polygon.contains(self, point: Point) -> Bool {
+  @outline.locate(point) != :outside and @holes.locate(point) != :inside
+}
 
 // Returns a point that's equally likely to be anywhere inside. Rounding may leave it just outside.
 pub fn Polygon.random_point(self, edit rng: Rng) -> Point {
@@ -95,18 +98,26 @@ fn ring_edges(corners: [Point], is_hole: Bool) -> List<Edge> fails Problem {
   edges.map(edge => Edge { from: edge.to, to: edge.from })
 }
 
-// Cutting doesn't notice a part of a hole that has no width. Beyond the outline, such a part would
-// add border, and the points along it would count as inside.
-fn check_holes_within(outline: [Point], holes: [List<Point>], bounds: Bounds) fails Problem {
+// When the rings are cut together, one that crosses itself can be made up for by another.
+fn check_rings_alone(outline: [Point], holes: [List<Point>], slack: F64) fails Problem {
   if holes.is_empty() { return }
-  whole = Enclosure.new([copy outline])
+  _ = cut_into_trapezoids(ring_edges(outline, is_hole: false), slack)
+  for hole in holes {
+    _ = cut_into_trapezoids(ring_edges(hole, is_hole: false), slack)
+  }
+}
 
+// Cutting doesn't notice a part of a hole that has no width. With a corner beyond the outline, such
+// a part would stretch the bounds.
+fn check_holes_within(outline: Enclosure, holes: [List<Point>], bounds: Bounds) fails Problem {
   // A corner that touches the outline may have been rounded to just beyond it.
   (across, up) =
     (slack_between(bounds.left, bounds.right), slack_between(bounds.bottom, bounds.top))
   nudges = [(0.0, 0.0), (-across, 0.0), (across, 0.0), (0.0, -up), (0.0, up)]
   for corner in holes.flatten() {
-    if not nudges.any(((x, y)) => whole.contains(Point { x: corner.x + x, y: corner.y + y })) {
+    if nudges.all(
+      ((x, y)) => outline.locate(Point { x: corner.x + x, y: corner.y + y }) == :outside
+    ) {
       fail :tangled_polygon
     }
   }

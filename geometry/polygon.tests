@@ -156,10 +156,10 @@ test "a lattice polygon has its whole border, and else just what's in the outlin
     accepted += 1
     for spot in 0..121 {
       point = at(F64(spot % 11 - 1) / 2.0, F64(spot / 11 - 1) / 2.0)
-      is_on_border = is_on_ring(outline, point) or holes.any(hole => is_on_ring(hole, point))
+      is_in_outline = is_on_ring(outline, point) or is_inside_by_ray(outline, point)
+      is_on_hole = holes.any(hole => is_on_ring(hole, point))
       is_in_hole = holes.any(hole => is_inside_by_ray(hole, point))
-      expect polygon.contains(point)
-        == (is_on_border or (is_inside_by_ray(outline, point) and not is_in_hole))
+      expect polygon.contains(point) == (is_in_outline and (is_on_hole or not is_in_hole))
     }
   }
 

@@ -4,7 +4,7 @@ import math { pi }
 import random { Rng }
 import ../problem { Problem, check_finite, check_positive }
 import ./border { Border, RoundBorder, StraightBorder }
-import ./enclosure { is_enclosed, sides_of }
+import ./enclosure { place_among, sides_of }
 import ./point { Bounds, Point, check_bounds, check_point, random_in_bounds, random_in_disc }
 import ./polygon { Edge, Polygon }
 
@@ -54,14 +54,16 @@ pub fn Region.polygon(outline: [Point], holes: [List<Point>] = []) -> Region fai
   claim if succeeds {
     every point: Point {
       result.contains(point)
-        == (result.bounds.contains(point) and is_enclosed(sides_of([outline] + holes), point))
+        == (result.bounds.contains(point)
+          and place_among(sides_of([outline]), point) != :outside
+          and place_among(sides_of(holes), point) != :inside)
     }
   }
 
   // No hole, however it's drawn, adds a point that the outline alone wouldn't have.
   claim if succeeds {
     every point: Point {
-      if result.contains(point) { is_enclosed(sides_of([outline]), point) }
+      if result.contains(point) { place_among(sides_of([outline]), point) != :outside }
     }
   }
 
