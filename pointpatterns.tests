@@ -244,3 +244,12 @@ test "a flat hole that spans a bay doesn't bring the bay into the region" {
   region = Region.polygon(horseshoe(), [ring([(1, 6), (9, 6), (2, 6)])])
   expect ripley_k(region, [at(2.0, 6.0), at(5.0, 6.0)], [4.0]) fails :point_outside(1)
 }
+
+test "a hole may touch a gently sloping border, in map coordinates too" {
+  (x, y) = each((0.0, 0.0), (500_000.0, 6_000_000.0))
+  field = ring([(0, 0), (100, 0), (100, 101), (0, 100)]).map(p => at(x + p.x, y + p.y))
+  for i in 1..100 {
+    tip = at(x + F64(i), y + 100.0 + F64(i) / 100.0)
+    expect Region.polygon(field, [[tip, at(x + 40.0, y + 50.0), at(x + 60.0, y + 50.0)]]) succeeds
+  }
+}
