@@ -210,3 +210,43 @@ test "a hole's corner may be rounded to just beyond the outline" {
   tip = each(at(x, 3.0 - x + 4e-16), at(x, -1e-16))
   expect Polygon.new(triangle, [[at(0.5, 0.5), tip, at(0.5, 1.0)]]) succeeds
 }
+
+// Returns the area, or none if the rings are refused.
+fn accepted_area(outline: [Point], holes: [List<Point>]) -> F64? {
+  polygon = Polygon.new(outline, holes) catch :tangled_polygon | :no_area { return none }
+  polygon.area
+}
+
+// On the lattice nothing is rounded, and holes often touch the outline and each other.
+test "turning and moving a polygon changes neither whether it's accepted nor its area" (seed: Int) {
+  var rng = random.new(seed)
+  tilt = [0.0, 1e-15, 1e-12, 1e-9, 1e-3, 1.0][rng.below(6)] * rng.float()
+  angle = tau / 4.0 * F64(rng.below(4)) + tilt
+  origin = at([0.0, 100.0, 5e5][rng.below(3)], [0.0, 100.0, 6e6][rng.below(3)])
+  outline = each(
+    square(0, 4),
+    ring([(0, 0), (4, 0), (4, 4), (2, 2), (0, 4)]),
+    ring([(0, 0), (1, 0), (4, 0)]),
+  )
+
+  for _ in 0..50 {
+    triangles = List.filled_by(rng.below(3), _ => {
+      List.filled_by(3, _ => at(F64(rng.below(5)), F64(rng.below(5))))
+    })
+
+    holes = triangles.filter(triangle => area_of(triangle) > 0.0)
+    moved =
+      accepted_area(turned(outline, angle, origin), holes.map(hole => turned(hole, angle, origin)))
+
+    if accepted_area(outline, holes) is some(area) {
+      expect moved is some(moved_area) and moved_area.is_near(area, 1e-7)
+    } else {
+      expect moved is none
+    }
+  }
+}
+
+fn turned(corners: [Point], angle: F64, origin: Point) -> List<Point> {
+  (cos, sin) = (angle.cos(), angle.sin())
+  corners.map(p => at(origin.x + (p.x * cos - p.y * sin), origin.y + (p.x * sin + p.y * cos)))
+}
