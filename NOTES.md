@@ -25,6 +25,8 @@
   But with whole coordinates, one that's exactly on an edge of up to 90 million units is inside.
 - Every edge of a polygon is border, and so is inside, even one that a hole shares with the outline.
   But nothing beyond the outline is, even where a hole with no width passes over a bay.
+- Edges that overlap only by the rounding of their coordinates count as touching, at any slope. A
+  polygon that's no thicker than that rounding has no area.
 - For K, a neighbor at exactly the distance counts. For spacing, a pair at exactly `min_distance` or
   `range` is allowed and costs nothing.
 - In K's border correction, a neighbor stands in for at most 100.

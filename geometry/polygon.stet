@@ -13,7 +13,11 @@ pub data Edge { from: Point, to: Point }
 type Side { bottom_x: F64, top_x: F64 }
 
 // Going to the right across a strip, `depth_change` is 1 at an edge that leads in, and else -1.
-type Crossing { side: Side, depth_change: Int }
+// `play` is how far to the left or right rounding may have moved the edge.
+type Crossing { side: Side, depth_change: Int, play: F64 }
+
+// How far rounding may have moved a corner, along each axis.
+type Slack { across: F64, up: F64 }
 
 type Trapezoid { bottom: F64, top: F64, left: Side, right: Side }
 
@@ -38,8 +42,7 @@ pub fn Polygon.new(outline: [Point], holes: [List<Point>]) -> Polygon fails Prob
   bounds = bounds_of(edges)
   check_bounds(bounds)
 
-  // This is how far rounding can move the place where an edge meets a level line.
-  slack = slack_between(bounds.left, bounds.right)
+  slack = Slack.new(bounds)
   pieces = cut_into_trapezoids(edges, slack)
   var area = 0.0, running_areas = List<F64>()
   for piece in pieces {
@@ -47,10 +50,10 @@ pub fn Polygon.new(outline: [Point], holes: [List<Point>]) -> Polygon fails Prob
     running_areas.push(area)
   }
 
-  if area <= slack * bounds.height() { fail :no_area }
+  if area <= slack.across * bounds.height() + slack.up * bounds.width() { fail :no_area }
   check_rings_alone(outline, holes, slack)
   whole = Enclosure.new([copy outline])
-  check_holes_within(whole, holes, bounds)
+  check_holes_within(whole, holes, slack)
   Polygon {
     bounds,
     area,
@@ -99,7 +102,7 @@ fn ring_edges(corners: [Point], is_hole: Bool) -> List<Edge> fails Problem {
 }
 
 // When the rings are cut together, one that crosses itself can be made up for by another.
-fn check_rings_alone(outline: [Point], holes: [List<Point>], slack: F64) fails Problem {
+fn check_rings_alone(outline: [Point], holes: [List<Point>], slack: Slack) fails Problem {
   if holes.is_empty() { return }
   _ = cut_into_trapezoids(ring_edges(outline, is_hole: false), slack)
   for hole in holes {
@@ -109,10 +112,9 @@ fn check_rings_alone(outline: [Point], holes: [List<Point>], slack: F64) fails P
 
 // Cutting doesn't notice a part of a hole that has no width. With a corner beyond the outline, such
 // a part would stretch the bounds.
-fn check_holes_within(outline: Enclosure, holes: [List<Point>], bounds: Bounds) fails Problem {
+fn check_holes_within(outline: Enclosure, holes: [List<Point>], slack: Slack) fails Problem {
   // A corner that touches the outline may have been rounded to just beyond it.
-  (across, up) =
-    (slack_between(bounds.left, bounds.right), slack_between(bounds.bottom, bounds.top))
+  Slack { across, up } = slack
   nudges = [(0.0, 0.0), (-across, 0.0), (across, 0.0), (0.0, -up), (0.0, up)]
   for corner in holes.flatten() {
     if nudges.all(
@@ -120,6 +122,13 @@ fn check_holes_within(outline: Enclosure, holes: [List<Point>], bounds: Bounds) 
     ) {
       fail :tangled_polygon
     }
+  }
+}
+
+fn Slack.new(bounds: Bounds) -> Slack {
+  Slack {
+    across: slack_between(bounds.left, bounds.right),
+    up: slack_between(bounds.bottom, bounds.top),
   }
 }
 
@@ -138,7 +147,7 @@ fn bounds_of(edges: [Edge]) -> Bounds {
   bounds
 }
 
-fn cut_into_trapezoids(edges: [Edge], slack: F64) -> List<Trapezoid> fails Problem {
+fn cut_into_trapezoids(edges: [Edge], slack: Slack) -> List<Trapezoid> fails Problem {
   var levels = edges.map(edge => edge.from.y)
   levels.sort_by(y => y)
   levels.dedup()
@@ -148,9 +157,12 @@ fn cut_into_trapezoids(edges: [Edge], slack: F64) -> List<Trapezoid> fails Probl
   for edge in edges {
     goes_down = edge.to.y < edge.from.y
     (low, high) = if goes_down { (edge.to, edge.from) } else { (edge.from, edge.to) }
+
+    // Moving a nearly level edge up a little moves it a long way across.
+    play = slack.across + slack.up * (high.x - low.x).abs() / (high.y - low.y)
     for k in levels.partition_point(y => y < low.y)..levels.partition_point(y => y < high.y) {
       side = Side { bottom_x: x_at(low, high, levels[k]), top_x: x_at(low, high, levels[k + 1]) }
-      strips[k].push(Crossing { side, depth_change: if goes_down { 1 } else { -1 } })
+      strips[k].push(Crossing { side, depth_change: if goes_down { 1 } else { -1 }, play })
     }
   }
 
@@ -164,7 +176,7 @@ fn cut_into_trapezoids(edges: [Edge], slack: F64) -> List<Trapezoid> fails Probl
 }
 
 // Returns the parts of a strip that are inside, given its crossings from left to right.
-fn cut_strip(crossings: [Crossing], bottom: F64, top: F64, slack: F64) -> List<Trapezoid>
+fn cut_strip(crossings: [Crossing], bottom: F64, top: F64, slack: Slack) -> List<Trapezoid>
     fails Problem {
   var pieces = List<Trapezoid>(), depth = 0
   for i in 1..crossings.size {
@@ -172,13 +184,15 @@ fn cut_strip(crossings: [Crossing], bottom: F64, top: F64, slack: F64) -> List<T
     (a, b) = (crossings[i - 1].side, crossings[i].side)
     gaps = (b.bottom_x - a.bottom_x, b.top_x - a.top_x)
 
-    // Edges that only touch may be in either order, and what's between them is border.
-    are_touching = gaps.0.abs() <= slack and gaps.1.abs() <= slack
-    if not are_touching {
-      if min(gaps.0, gaps.1) < -slack or depth is not (0 | 1) { fail :tangled_polygon }
-      if depth == 0 { continue }
+    play = max(crossings[i - 1].play, crossings[i].play)
+
+    // Edges that only touch may be in either order, and leave a sliver of any depth between them.
+    is_sliver = top - bottom <= slack.up or (gaps.0.abs() <= play and gaps.1.abs() <= play)
+    if not is_sliver and (min(gaps.0, gaps.1) < -play or depth is not (0 | 1)) {
+      fail :tangled_polygon
     }
 
+    if depth != 1 { continue }
     pieces.push(Trapezoid {
       bottom,
       top,
