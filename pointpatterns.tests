@@ -253,3 +253,8 @@ test "a hole may touch a gently sloping border, in map coordinates too" {
     expect Region.polygon(field, [[tip, at(x + 40.0, y + 50.0), at(x + 60.0, y + 50.0)]]) succeeds
   }
 }
+
+test "more simulations than a list can hold are refused" {
+  options = TestOptions { simulations: each(Int.max_value(), 1 << 60, 1 << 48) }
+  expect test_pattern(plot(), [at(1.0, 1.0), at(2.0, 1.0)], 1, options) fails _
+}
