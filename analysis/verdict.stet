@@ -109,6 +109,10 @@ fn p_value(rank: Int, simulations: Int) -> F64 { F64(rank) / F64(simulations + 1
 
 // With too few simulations no pattern could be significant, and "chance" would be a false comfort.
 pub fn check_level(level: F64, simulations: Int) fails Problem {
+  // Any number can be checked, and one that passes leaves room in a list for all the curves.
+  claim never panics
+  claim if succeeds { 1 <= simulations < 1 << 48 }
+
   if not (0.0 < level < 1.0) { fail :level_out_of_range }
   if simulations < 1 or p_value(1, simulations) > level { fail :too_few_simulations }
 }
