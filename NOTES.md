@@ -40,5 +40,6 @@
 - A significant pattern stands out where it leaves the envelope, and also where it has its most
   extreme rank, since ties can leave it only touching the envelope.
 - `parents` leaves out those with no offspring in the region.
-- A model is refused if it calls for over 2^48 points. Below that, memory is the only limit.
+- A model is refused if it calls for over 2^48 points, and a test if it calls for 2^48 simulations
+  or more. Below that, time and memory are the only limits.
 - A spaced pattern is simulated over the region's whole bounding box, so that's what sets its cost.

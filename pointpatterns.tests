@@ -256,5 +256,5 @@ test "a hole may touch a gently sloping border, in map coordinates too" {
 
 test "more simulations than a list can hold are refused" {
   options = TestOptions { simulations: each(Int.max_value(), 1 << 60, 1 << 48) }
-  expect test_pattern(plot(), [at(1.0, 1.0), at(2.0, 1.0)], 1, options) fails _
+  expect test_pattern(plot(), [at(1.0, 1.0), at(2.0, 1.0)], 1, options) fails :too_many_simulations
 }

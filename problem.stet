@@ -16,6 +16,7 @@ pub type Problem =
   | distances_out_of_order
   | level_out_of_range
   | too_few_simulations
+  | too_many_simulations
   | wrong_curve_size
 
 pub Problem is Shown {
@@ -37,6 +38,7 @@ pub Problem is Shown {
       :level_out_of_range => "the level has to be between 0 and 1"
       :too_few_simulations =>
         "with so few simulations, no pattern could be significant at this level"
+      :too_many_simulations => "there are more simulations than a list can hold"
       :wrong_curve_size => "each curve needs one value for each distance"
     }
   }

@@ -46,9 +46,9 @@ pub spec fn is_explained(report: Report, distances: [F64], observed: [F64]) -> B
     }
 }
 
-// Whether the best rank would be significant, and the worst wouldn't.
+// Whether the best rank would be significant, the worst wouldn't, and a list can hold the curves.
 pub spec fn is_usable_level(level: F64, simulations: Int) -> Bool {
-  0.0 < level < 1.0 and simulations >= 1 and 1.0 / F64(simulations + 1) <= level
+  0.0 < level < 1.0 and 1 <= simulations < 1 << 48 and 1.0 / F64(simulations + 1) <= level
 }
 
 pub spec fn can_judge(
@@ -114,6 +114,7 @@ pub fn check_level(level: F64, simulations: Int) fails Problem {
   claim if succeeds { 1 <= simulations < 1 << 48 }
 
   if not (0.0 < level < 1.0) { fail :level_out_of_range }
+  if simulations >= 1 << 48 { fail :too_many_simulations }
   if simulations < 1 or p_value(1, simulations) > level { fail :too_few_simulations }
 }
 
