@@ -60,12 +60,14 @@ trees = pointpatterns.draw_spaced(plot, shade, seed: 1)
 These come from a Markov chain, so their distribution is a close approximation. It runs in a box that
 goes beyond the region by five times the longer of those two distances. If discs of diameter
 `min_distance` would cover over half of the ground, the default run leaves the pattern too sparse.
-Then pass more sweeps, as in `effort: Effort { sweeps: 3000 }`, until the count stops growing.
+Then pass more sweeps, as in `effort: Effort { sweeps: 3000 }`, until the count stops growing. Too
+short a run also leaves faint stripes, one `min_distance` apart, of up to about 7% in density.
 
 ## Testing
 `ripley_k(region, points, distances)` returns K at each distance: the mean number of neighbors within
 it, divided by the density. It's about π r² for independent points. Ripley's isotropic correction
-makes up for neighbors beyond the border.
+makes up for neighbors beyond the border. It counts a neighbor at most 100 times, so in a thin strip
+K comes out too low at distances over 30 times the strip's width.
 
 `test_pattern(region, points, seed)` ranks that curve among those of 999 patterns of as many
 independent points. It ranks whole curves, by their extreme rank length (Myllymäki et al., 2017), so
@@ -80,6 +82,8 @@ looking at many distances doesn't add false alarms. `TestOptions` sets the `simu
 | `steps` | For each distance, the observed K and the envelope's `low` and `high`, ready to plot |
 
 - K is a running total, so a scale can reach past the distance at which points interact.
+- Looking both ways doubles the simulations that you need. At a single distance, use at least 39 for
+  a level of 0.05.
 - A trend in density counts as clumping, and so can coordinates that were rounded until they coincide.
 - To test against another model, or with another curve, pass the curves to `compare_curves`. Values
   only tie if they're equal to the last digit, so a curve of your own mustn't depend on the order of
@@ -107,14 +111,18 @@ bench/main.stet gave these times on four cores. Only `test_pattern` uses more th
 | Test 1,000 points in a square, or in a polygon with 1,000 corners | 1 s, or 9 s |
 | Test 10,000 points in a square | 1 minute |
 
+A test in a polygon takes time in proportion to its corners, so simplify a detailed coastline first.
+With 100,000 corners, 1,000 points take about a quarter of an hour. K is also slower if the points
+crowd into a tiny part of the region.
+
 ## How far it's checked
 **Proved,** for every call that returns:
 
 | What's proved | Where the proof stops, and tests take over |
 |-|-|
-| Every drawn point is inside its region. In a rectangle it's between the four sides, and in a disc within the radius. In a polygon it's on one of your edges, or a ray from it crosses an odd number of them, holes included | The formula for where an edge meets the ray. That tangled outlines and holes are refused, which is what makes "odd" mean "in the outline and in no hole" |
+| Every drawn point is inside its region. In a rectangle it's between the four sides, and in a disc within the radius. In a polygon it's in or on the outline, and not within the holes, going by how many edges a ray from it crosses | The formula for where an edge meets the ray. That tangled outlines and overlapping holes are refused, without which counting edges would mislead |
 | `draw_exactly` returns as many points as were asked for | How many the other models return |
-| Each clustered point is one draw of the spread away from the parent that it names, and each parent is named | How far such a draw goes, even that it stays within a `:disc`'s radius |
+| Each clustered point is one draw of the spread away from the parent that it names, and each parent is named | How far such a draw goes, even that it stays within a `:disc`'s radius. That the parent isn't another one within reach |
 | `draw_spaced` starts its chain with the sweeps that were asked for, and with the whole margin on all four sides | What the chain does, and that the default effort is enough |
 | In `test_pattern` and `compare_curves`, the rank is exactly the number of curves that are at least as extreme as the observed one, counting itself and every tie. The p-value and `is_significant` follow from it | That patterns which should tie get the same K, as the same points do in another order, or mirrored |
 | `test_pattern` ranks the pattern's K among those of all its simulations. Each has as many points, in the same region, measured in the same way | K itself, and its correction |
