@@ -1,38 +1,43 @@
 # Notes
 
 ## Open questions about the spec
-- **What is "chance"?** It's taken to be the same number of points, scattered independently and
-  evenly over the same region. So a pattern whose density follows a trend counts as clumped.
-- **One side or both?** The spec tests for "more clumped than chance", and also reports spacing. So
-  the test looks both ways unless the caller asks for one.
-- **What is a tie?** Values that are equal to the last digit, since a tolerance wouldn't put the
-  curves in one order. So a copy of a pattern that was shifted or turned, with its coordinates
-  rounded, may not tie with it. Against 99 such copies, `compare_curves` gave one pattern p = 0.01.
-- **Should a test that can't succeed be refused?** With one distance, both sides and 19 simulations,
-  the highest curve ties with the lowest. So p is at least 0.1, however clumped the pattern is,
-  unless K has ties of its own. That's reported as not significant, since refusing it would depend
-  on how the simulations came out.
-- **Should K be refused where its correction is capped?** In a strip of 1,000 by 1, K at a distance
-  of 100 is half of what it should be, with no warning. It's returned, since the simulations get the
-  same cap, and so a test stays fair.
-- **Is a line with no width part of the region?** A spike of the outline is, and so is an edge that
-  two holes share, or a flat hole within another hole. A point that's observed there is accepted,
-  and its neighbors may count 100 times. The alternative is to refuse such points or polygons.
-- **Should a tight packing get more sweeps by itself?** The default run leaves it too sparse and
-  faintly striped, and only README.md warns of that. Running until it settles could take far longer.
+- **Is a sliver of a cell "area"?** A cell that only touches the region can be left with a sliver of
+  it by rounding. A part that's no thicker than that rounding is taken to have no area. So a map with
+  weight only there is refused, and in a test within cells, a point there stays where it is.
 
 ## Rules that must always hold
+These hold with a map or a grid too.
 1. Every point that I get back lies inside my region.
 2. Each clustered point names the parent that it was scattered from, even one beyond the border.
 3. No two points are ever closer than the hard minimum distance that I set, whether as
    `min_distance` or as a repulsion with a factor of 0.
-4. A pattern looks the same at the border as in the middle.
+4. A pattern looks the same at the border as in the middle, if there's no map or all of its weights
+   are equal.
 5. The verdict comes from my pattern's exact rank among the simulations, over all distances
    together, and a simulation that ties with it counts against significance.
 6. A pattern that is mere chance is called significant no more often than the level that I chose.
+   Chance is even over the region, or follows my map, or is even within each cell of my grid.
 7. The same seed gives me the same pattern and the same verdict.
+8. No point that I get back ever lies where the map's weight is 0. A hidden parent may.
 
 ## Other rules
+- A point on a line between cells belongs to the cell to its right, or above. On or beyond a grid's
+  sides, the nearest cell holds. A line is at the number that's nearest to its true place.
+- A grid is refused if it has no cells or doesn't cover the region's bounds. So is a map, and also if
+  its rows are ragged, a weight is negative or not finite, or no area of the region has any weight.
+- A map multiplies the density of independent points, the density of offspring where they land, and
+  the activity of spaced points, beyond the border too. Parents stay even.
+- In K on a map, a pair counts 1 over the product of its weights, and the sum is divided by that of
+  all pairs. An observed point on weight 0 is refused.
+- A test against a map simulates as many points in proportion to the weight, and measures K on the
+  map. A test within cells keeps each cell's count, and measures plain K.
+- Values tie only if they're equal to the last digit. So a copy of a pattern that was shifted or
+  turned, with its coordinates rounded, may not tie with it.
+- A test looks both ways unless I ask for one. With one distance, both sides and 19 simulations, p is
+  at least 0.1 unless K has ties of its own. That's reported as not significant, and isn't refused.
+- A line with no width is part of the region: a spike of the outline, an edge that two holes share,
+  or a flat hole within another hole. A point that's observed there is accepted.
+- A tight packing gets no more sweeps unless I ask for them.
 - A point that's within rounding of a slanted or curved border may count as on either side of it.
   But with whole coordinates, one that's exactly on an edge of up to 90 million units is inside.
 - A hole's edge is border, and so is inside, even one that it shares with the outline. But nothing
@@ -41,7 +46,8 @@
   polygon that's no thicker than that rounding has no area.
 - For K, a neighbor at exactly the distance counts. For spacing, a pair at exactly `min_distance` or
   `range` is allowed and costs nothing.
-- In K's border correction, a neighbor stands in for at most 100.
+- In K's border correction, a neighbor stands in for at most 100. K is returned with no warning
+  where that makes it too low.
 - K is the same to the last digit for any order of the points, and whatever other distances are asked
   for. To that end, each neighbor's weight is rounded to the nearest 2^-40.
 - K and the test need at least two points. Points in the same place are allowed.
