@@ -258,3 +258,22 @@ test "more simulations than a list can hold are refused" {
   options = TestOptions { simulations: each(Int.max_value(), 1 << 60, 1 << 48) }
   expect test_pattern(plot(), [at(1.0, 1.0), at(2.0, 1.0)], 1, options) fails :too_many_simulations
 }
+
+// One draw more or less from the generator would change these.
+test "with no map, each seed keeps the answer that it has always had" {
+  independent = draw_independent(park(), 0.5, 7)
+  expect independent.size == 37 and independent[36] == at(0.10086373757406261, 2.7714695453350173)
+  expect draw_exactly(park(), 9, 7)[8] == at(2.9631498831762695, 9.875190690605113)
+
+  groves = Clusters { parent_density: 0.1, mean_offspring: 5.0, spread: :gaussian(1.0) }
+  clustered = draw_clustered(park(), groves, 7).points()
+  expect clustered.size == 50 and clustered[49] == at(2.4641675934656653, 3.5977053459616424)
+
+  repulsion = Repulsion { range: 1.0, factor: 0.5 }
+  spaced = draw_spaced(park(), Spacing { activity: 1.0, min_distance: 0.5, repulsion }, 7)
+  expect spaced.size == 39 and spaced[38] == at(9.99616959279327, 5.158660018604718)
+
+  report = test_pattern(park(), independent, 7, TestOptions { simulations: 99 })
+  expect report.rank == 15 and report.steps[49].observed == 14.26192340547941
+  expect report.steps[49].low == 13.033953791762277 and report.steps[49].high == 21.124235925547485
+}
