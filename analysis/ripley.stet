@@ -1,7 +1,7 @@
 // Ripley's K: the mean number of neighbors within a distance, divided by the density of points.
 
 import math { pi }
-import ../geometry/grid { Grid }
+import ../geometry/neighbors { NeighborGrid }
 import ../geometry/point { Point }
 import ../geometry/region { Region, border_near }
 import ../problem { Problem, check_not_negative }
@@ -26,7 +26,7 @@ pub fn curve(region: Region, points: [Point], distances: [F64]) -> List<F64> {
   claim result.size == distances.size
 
   reach = distances[distances.size - 1]
-  var grid = Grid.new(region.bounds, F64(points.size), reach / 2.0)
+  var grid = NeighborGrid.new(region.bounds, F64(points.size), reach / 2.0)
   for point in points { grid.cells[grid.cell_of(point)].push(point) }
 
   // Each pair is added at the first distance that takes it in.

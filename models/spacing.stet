@@ -2,7 +2,7 @@
 
 import math { pi }
 import random { Rng }
-import ../geometry/grid { Grid }
+import ../geometry/neighbors { NeighborGrid }
 import ../geometry/point { Bounds, Point, check_bounds, random_in_bounds }
 import ../geometry/region { Region }
 import ../geometry/separation { Direction, are_apart, check_apart, position }
@@ -63,7 +63,7 @@ fn run_chain(bounds: Bounds, rules: Rules, sweeps: Int, edit rng: Rng) -> List<P
   expected = rules.rough_density() * bounds.area()
   check_count(expected)
 
-  var grid = Grid.new(bounds, expected, rules.reach)
+  var grid = NeighborGrid.new(bounds, expected, rules.reach)
   tries = 1 + (expected / F64(grid.cells.size)).to_int_clamped(0)
   for _ in 0..sweeps {
     for cell in 0..grid.cells.size {
@@ -88,7 +88,7 @@ fn Rules.new(model: Spacing) -> Rules {
 }
 
 // Returns how likely a new point is here, next to how likely it would be with no neighbors.
-fn Rules.welcome(self, grid: Grid, point: Point) -> F64 {
+fn Rules.welcome(self, grid: NeighborGrid, point: Point) -> F64 {
   var welcome = 1.0
   grid.each_distance(point, @reach, distance => {
     if distance < @min_distance { welcome = 0.0 } else if distance < @reach { welcome *= @factor }
@@ -112,7 +112,7 @@ type Change = add | remove | move
 
 // Proposes a change within one cell, and accepts it with the chance that keeps the model's
 // distribution. That only holds if adding and removing are proposed equally often.
-fn try_change(edit grid: Grid, cell: Int, rules: Rules, edit rng: Rng) {
+fn try_change(edit grid: NeighborGrid, cell: Int, rules: Rules, edit rng: Rng) {
   count = grid.cells[cell].size
   count_if_unhindered = rules.activity * grid.cell_area()
   change = Change.all[rng.below(3)]
@@ -140,7 +140,7 @@ fn try_change(edit grid: Grid, cell: Int, rules: Rules, edit rng: Rng) {
 }
 
 // Returns a random place in a cell, or none if rounding put it in the next one.
-fn try_place(grid: Grid, cell: Int, edit rng: Rng) -> Point? {
+fn try_place(grid: NeighborGrid, cell: Int, edit rng: Rng) -> Point? {
   point = random_in_bounds(grid.cell_bounds(cell), edit rng)
   if grid.cell_of(point) == cell { point } else { none }
 }

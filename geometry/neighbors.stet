@@ -3,34 +3,34 @@
 import ./point { Bounds, Point }
 
 // The cells go row by row. A point has to be put in the one that `cell_of` gives.
-pub type Grid { pub cells: List<List<Point>>, across: Axis, up: Axis }
+pub type NeighborGrid { pub cells: List<List<Point>>, across: Axis, up: Axis }
 
 // A stretch of one axis, cut into `count` equal parts.
 type Axis { start: F64, step: F64, count: Int } where count >= 1
 
 // Makes about `cell_count` empty cells, or fewer if they'd be narrower than `shortest_side`.
-pub fn Grid.new(bounds: Bounds, cell_count: F64, shortest_side: F64) -> Grid {
+pub fn NeighborGrid.new(bounds: Bounds, cell_count: F64, shortest_side: F64) -> NeighborGrid {
   most = cell_count.to_int_clamped(1)
   side = max(shortest_side, (bounds.area() / F64(most)).sqrt())
   across = Axis.new(bounds.left, bounds.width(), side, most)
   up = Axis.new(bounds.bottom, bounds.height(), side, most)
-  Grid { cells: List.filled(across.count * up.count, List<Point>()), across, up }
+  NeighborGrid { cells: List.filled(across.count * up.count, List<Point>()), across, up }
 }
 
-pub fn Grid.cell_of(self, point: Point) -> Int {
+pub fn NeighborGrid.cell_of(self, point: Point) -> Int {
   @up.part_of(point.y) * @across.count + @across.part_of(point.x)
 }
 
-pub fn Grid.cell_area(self) -> F64 { @across.step * @up.step }
+pub fn NeighborGrid.cell_area(self) -> F64 { @across.step * @up.step }
 
-pub fn Grid.cell_bounds(self, cell: Int) -> Bounds {
+pub fn NeighborGrid.cell_bounds(self, cell: Int) -> Bounds {
   left = @across.start + F64(cell % @across.count) * @across.step
   bottom = @up.start + F64(cell / @across.count) * @up.step
   Bounds { left, bottom, right: left + @across.step, top: bottom + @up.step }
 }
 
 // Calls `visit` with the distance to each point that's no more than `reach` from `center`.
-pub inline fn Grid.each_distance(self, center: Point, reach: F64, visit: fn(F64)) {
+pub inline fn NeighborGrid.each_distance(self, center: Point, reach: F64, visit: fn(F64)) {
   // A distance can round down to `reach`, so the search goes a little further.
   padded = reach * (1.0 + 4.0 * F64.epsilon())
   (first, last) = (@across.part_of(center.x - padded), @across.part_of(center.x + padded))
