@@ -10,6 +10,8 @@ import ./analysis/simulation { chance_curves }
 import ./analysis/verdict
 import ./geometry/point
 import ./geometry/region
+import ./ground/density_map
+import ./ground/grid
 import ./models/chance
 import ./models/clusters
 import ./models/spacing
@@ -18,6 +20,9 @@ import ./problem
 pub type Point = point.Point
 pub type Bounds = point.Bounds
 pub type Region = region.Region
+pub type Grid = grid.Grid
+pub type Cell = grid.Cell
+pub type DensityMap = density_map.DensityMap
 pub type Clusters = clusters.Clusters
 pub type Spread = clusters.Spread
 pub type Families = clusters.Families

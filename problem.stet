@@ -18,6 +18,10 @@ pub type Problem =
   | too_few_simulations
   | too_many_simulations
   | wrong_curve_size
+  | no_cells
+  | grid_too_large
+  | grid_too_small
+  | ragged_row(Int)
 
 pub Problem is Shown {
   fn text(self) -> Text {
@@ -40,6 +44,10 @@ pub Problem is Shown {
         "with so few simulations, no pattern could be significant at this level"
       :too_many_simulations => "there are more simulations than a list can hold"
       :wrong_curve_size => "each curve needs one value for each distance"
+      :no_cells => "the grid has no cells: it needs a column, a row, a width and a height"
+      :grid_too_large => "the grid is too large to measure, or has more lines than a list can hold"
+      :grid_too_small => "the grid doesn't cover the region's bounds"
+      :ragged_row(index) => "the map's row at index {index} isn't as long as its first"
     }
   }
 }
