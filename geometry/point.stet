@@ -81,6 +81,23 @@ pub fn check_bounds(bounds: Bounds) fails Problem {
   if width <= 0.0 or height <= 0.0 or bounds.area() < F64.smallest_normal() { fail :no_area }
 }
 
+// How far rounding may have moved a corner, along each axis.
+pub data Slack { across: F64, up: F64 }
+
+pub fn Slack.new(bounds: Bounds) -> Slack {
+  Slack {
+    across: slack_between(bounds.left, bounds.right),
+    up: slack_between(bounds.bottom, bounds.top),
+  }
+}
+
+// Whether a shape with this area and these bounds is no thicker than rounding.
+pub fn Slack.is_sliver(self, area: F64, bounds: Bounds) -> Bool {
+  area <= @across * bounds.height() + @up * bounds.width()
+}
+
+fn slack_between(low: F64, high: F64) -> F64 { 8.0 * F64.epsilon() * max(low.abs(), high.abs()) }
+
 proof fn squares_keep_order(less: F64, more: F64) {
   claim if 0.0 <= less <= more <= 1e25 { less * less <= more * more }
 }

@@ -4,22 +4,15 @@
 import random { Rng }
 import ../problem { Problem }
 import ./enclosure { Enclosure, sides_of, x_at }
-import ./point { Bounds, Point, check_bounds, check_point }
+import ./point { Bounds, Point, Slack, check_bounds, check_point }
+import ./trapezoid { Side, Trapezoid }
 
 // The inside of the polygon is on an edge's left.
 pub data Edge { from: Point, to: Point }
 
-// Where an edge meets the two level lines around a strip.
-type Side { bottom_x: F64, top_x: F64 }
-
 // Going to the right across a strip, `depth_change` is 1 at an edge that leads in, and else -1.
 // `play` is how far to the left or right rounding may have moved the edge.
 type Crossing { side: Side, depth_change: Int, play: F64 }
-
-// How far rounding may have moved a corner, along each axis.
-type Slack { across: F64, up: F64 }
-
-type Trapezoid { bottom: F64, top: F64, left: Side, right: Side }
 
 pub type Polygon {
   pub readonly bounds: Bounds,
@@ -50,7 +43,7 @@ pub fn Polygon.new(outline: [Point], holes: [List<Point>]) -> Polygon fails Prob
     running_areas.push(area)
   }
 
-  if area <= slack.across * bounds.height() + slack.up * bounds.width() { fail :no_area }
+  if slack.is_sliver(area, bounds) { fail :no_area }
   check_rings_alone(outline, holes, slack)
   whole = Enclosure.new([copy outline])
   check_holes_within(whole, holes, slack)
@@ -72,14 +65,7 @@ pub fn Polygon.contains(self, point: Point) -> Bool {
 // Returns a point that's equally likely to be anywhere inside. Rounding may leave it just outside.
 pub fn Polygon.random_point(self, edit rng: Rng) -> Point {
   target = @area * rng.float()
-  piece = @pieces[@running_areas.partition_point(area => area < target)]
-
-  // A trapezoid is a triangle that stands on its bottom and another that hangs from its top.
-  is_standing = rng.float() * (piece.bottom_width() + piece.top_width()) < piece.bottom_width()
-  from_tip = (piece.top - piece.bottom) * rng.float().sqrt()
-  y = if is_standing { piece.top - from_tip } else { piece.bottom + from_tip }
-  (left, right) = piece.span_at(y)
-  Point { x: left + (right - left) * rng.float(), y }
+  @pieces[@running_areas.partition_point(area => area < target)].random_point(edit rng)
 }
 
 // Returns a ring's edges, counterclockwise for an outline and clockwise for a hole.
@@ -124,15 +110,6 @@ fn check_holes_within(outline: Enclosure, holes: [List<Point>], slack: Slack) fa
     }
   }
 }
-
-fn Slack.new(bounds: Bounds) -> Slack {
-  Slack {
-    across: slack_between(bounds.left, bounds.right),
-    up: slack_between(bounds.bottom, bounds.top),
-  }
-}
-
-fn slack_between(low: F64, high: F64) -> F64 { 8.0 * F64.epsilon() * max(low.abs(), high.abs()) }
 
 fn bounds_of(edges: [Edge]) -> Bounds {
   far = F64.infinity()
@@ -203,13 +180,3 @@ fn cut_strip(crossings: [Crossing], bottom: F64, top: F64, slack: Slack) -> List
 
   pieces
 }
-
-fn Trapezoid.span_at(self, y: F64) -> (F64, F64) { (@side_at(@left, y), @side_at(@right, y)) }
-
-fn Trapezoid.side_at(self, side: Side, y: F64) -> F64 {
-  x_at(Point { x: side.bottom_x, y: @bottom }, Point { x: side.top_x, y: @top }, y)
-}
-
-fn Trapezoid.bottom_width(self) -> F64 { @right.bottom_x - @left.bottom_x }
-fn Trapezoid.top_width(self) -> F64 { @right.top_x - @left.top_x }
-fn Trapezoid.area(self) -> F64 { (@bottom_width() + @top_width()) / 2.0 * (@top - @bottom) }
