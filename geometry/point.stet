@@ -68,6 +68,16 @@ pub fn Bounds.widened(self, margin: F64) -> Bounds {
   }
 }
 
+// Returns what two boxes share. If that's nothing, its width or its height is negative.
+pub fn Bounds.overlap(self, other: Bounds) -> Bounds {
+  Bounds {
+    left: max(@left, other.left),
+    bottom: max(@bottom, other.bottom),
+    right: min(@right, other.right),
+    top: min(@top, other.top),
+  }
+}
+
 pub fn random_in_bounds(bounds: Bounds, edit rng: Rng) -> Point {
   x = bounds.left + bounds.width() * rng.float()
   y = bounds.bottom + bounds.height() * rng.float()

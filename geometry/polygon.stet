@@ -68,6 +68,20 @@ pub fn Polygon.random_point(self, edit rng: Rng) -> Point {
   @pieces[@running_areas.partition_point(area => area < target)].random_point(edit rng)
 }
 
+// Returns the part of the polygon that's within a box.
+pub fn Polygon.clip(self, box: Bounds) -> List<Trapezoid> {
+  first = @pieces.partition_point(piece => piece.top <= box.bottom)
+  var clipped = List<Trapezoid>()
+  for piece in @pieces[first..] {
+    if piece.bottom >= box.top { break }
+    piece.clip_into(edit clipped, box)
+  }
+
+  // A piece may overhang a nearly level edge by its play, and the box may have only that part.
+  clipped.retain(piece => @contains(piece.middle()))
+  clipped
+}
+
 // Returns a ring's edges, counterclockwise for an outline and clockwise for a hole.
 fn ring_edges(corners: [Point], is_hole: Bool) -> List<Edge> fails Problem {
   if corners.size < 3 { fail :too_few_corners }

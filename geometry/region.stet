@@ -5,8 +5,9 @@ import random { Rng }
 import ../problem { Problem, check_finite, check_positive }
 import ./border { Border, RoundBorder, StraightBorder }
 import ./enclosure { place_among, sides_of }
-import ./point { Bounds, Point, check_bounds, check_point, random_in_bounds, random_in_disc }
+import ./point { Bounds, Point, Slack, check_bounds, check_point, random_in_bounds, random_in_disc }
 import ./polygon { Edge, Polygon }
+import ./trapezoid { Trapezoid }
 
 type Shape = rectangle | disc(Disc) | polygon(Polygon)
 type Disc { center: Point, radius: F64 }
@@ -94,6 +95,38 @@ pub fn Region.random_point(self, edit rng: Rng) -> Point {
     // Once in a long while, rounding puts a point just over the border.
     if @contains(point) { return point }
   }
+}
+
+// Returns pieces that cover the region's part of a box, or none if that part has no area. They fit
+// it up to rounding, unless the region is a disc, which fills at least half of its piece. So a
+// random point of a piece is likely to be in the region.
+pub fn pieces_in(region: Region, box: Bounds) -> List<Trapezoid> {
+  slack = Slack.new(region.bounds)
+  shared = region.bounds.overlap(box)
+  if shared.width() <= 0.0 or shared.height() <= 0.0 { return [] }
+  var pieces: List<Trapezoid> = match region.shape {
+    :rectangle => [Trapezoid.of(shared)]
+    :disc(disc) => [Trapezoid.of(disc.bounds_within(shared, slack) else return [])]
+    :polygon(polygon) => polygon.clip(shared)
+  }
+
+  // A box that only touches the region can be left with a sliver, in which no point may be found.
+  pieces.retain(piece => not slack.is_sliver(piece.area(), piece.bounds()))
+  pieces
+}
+
+// Returns the bounds of the disc's part of a box, or none if it does no more than touch the box.
+fn Disc.bounds_within(self, box: Bounds, slack: Slack) -> Bounds? {
+  Point { x, y } = @center
+  gap_across = (x.clamp(box.left, box.right) - x).abs()
+  gap_up = (y.clamp(box.bottom, box.top) - y).abs()
+  if @radius - gap_across.hypot(gap_up) <= slack.across + slack.up { return none }
+  (across, up) = (@half_chord(gap_up), @half_chord(gap_across))
+  box.overlap(Bounds { left: x - across, bottom: y - up, right: x + across, top: y + up })
+}
+
+fn Disc.half_chord(self, offset: F64) -> F64 {
+  (@radius - offset).sqrt() * (@radius + offset).sqrt()
 }
 
 // Returns the border as it's seen from a point of the region, as far as `reach`.

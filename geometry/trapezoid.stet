@@ -2,14 +2,33 @@
 
 import random { Rng }
 import ./enclosure { x_at }
-import ./point { Point }
+import ./point { Bounds, Point }
 
 // Where an edge meets the two level lines around a strip.
 pub data Side { bottom_x: F64, top_x: F64 }
 
 pub data Trapezoid { bottom: F64, top: F64, left: Side, right: Side }
 
+pub fn Trapezoid.of(box: Bounds) -> Trapezoid {
+  Trapezoid { bottom: box.bottom, top: box.top, left: upright(box.left), right: upright(box.right) }
+}
+
+pub fn Trapezoid.bounds(self) -> Bounds {
+  Bounds {
+    left: min(@left.bottom_x, @left.top_x),
+    bottom: @bottom,
+    right: max(@right.bottom_x, @right.top_x),
+    top: @top,
+  }
+}
+
 pub fn Trapezoid.area(self) -> F64 { (@bottom_width() + @top_width()) / 2.0 * (@top - @bottom) }
+
+pub fn Trapezoid.middle(self) -> Point {
+  y = @bottom + (@top - @bottom) / 2.0
+  (left, right) = @span_at(y)
+  Point { x: left + (right - left) / 2.0, y }
+}
 
 // Returns a point that's equally likely to be anywhere inside. Rounding may leave it just outside.
 pub fn Trapezoid.random_point(self, edit rng: Rng) -> Point {
@@ -20,6 +39,64 @@ pub fn Trapezoid.random_point(self, edit rng: Rng) -> Point {
   (left, right) = @span_at(y)
   Point { x: left + (right - left) * rng.float(), y }
 }
+
+// Adds the part that's within a box to `pieces`.
+pub fn Trapezoid.clip_into(self, edit pieces: List<Trapezoid>, box: Bounds) {
+  shared = @bounds().overlap(box)
+  if shared.width() <= 0.0 or shared.height() <= 0.0 { return }
+
+  // Between these heights, neither side goes into the box or out of it.
+  var levels = [
+    @height_of(@left, box.left),
+    @height_of(@left, box.right),
+    @height_of(@right, box.left),
+    @height_of(@right, box.right),
+    @top,
+  ]
+
+  levels.sort_with((a, b) => a < b)
+  var bottom = shared.bottom
+  for level in levels {
+    top = min(level, shared.top)
+    if top <= bottom { continue }
+    slice = Bounds { ..box, bottom, top }
+    (left, right) = (@side_within(@left, slice), @side_within(@right, slice))
+    stack(edit pieces, Trapezoid { bottom, top, left, right })
+    bottom = top
+  }
+}
+
+// Returns the height at which a side passes x, or the bottom if it doesn't.
+fn Trapezoid.height_of(self, side: Side, x: F64) -> F64 {
+  if not (min(side.bottom_x, side.top_x) < x < max(side.bottom_x, side.top_x)) { return @bottom }
+  @bottom + (@top - @bottom) * (x - side.bottom_x) / (side.top_x - side.bottom_x)
+}
+
+// The side's middle says whether it's in the box. Its ends can't, since rounding the height of a
+// nearly level side moves it a long way across.
+fn Trapezoid.side_within(self, side: Side, box: Bounds) -> Side {
+  (bottom_x, top_x) = (@side_at(side, box.bottom), @side_at(side, box.top))
+  middle = (bottom_x + top_x) / 2.0
+  if middle <= box.left { return upright(box.left) }
+  if middle >= box.right { return upright(box.right) }
+  Side { bottom_x: bottom_x.clamp(box.left, box.right), top_x: top_x.clamp(box.left, box.right) }
+}
+
+// Joins a rectangle to a like one just below it. So a box in the middle of a polygon is one piece,
+// however many strips pass through it.
+fn stack(edit pieces: List<Trapezoid>, piece: Trapezoid) {
+  if edit pieces.last() is some(last)
+      and last.top == piece.bottom
+      and last.left == piece.left
+      and last.right == piece.right
+      and piece == Trapezoid.of(piece.bounds()) {
+    last.top = piece.top
+  } else {
+    pieces.push(piece)
+  }
+}
+
+fn upright(x: F64) -> Side { Side { bottom_x: x, top_x: x } }
 
 fn Trapezoid.span_at(self, y: F64) -> (F64, F64) { (@side_at(@left, y), @side_at(@right, y)) }
 
