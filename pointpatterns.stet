@@ -12,6 +12,7 @@ import ./geometry/point
 import ./geometry/region
 import ./ground/density_map
 import ./ground/grid
+import ./ground/ground { Ground, check_map, has_weight }
 import ./models/chance
 import ./models/clusters
 import ./models/spacing
@@ -40,15 +41,20 @@ pub type Problem = problem.Problem
 // Each call that takes a seed `uses nothing`, so it can't read a clock or fresh random numbers.
 
 // Draws points that take no notice of each other (a Poisson process). `density` is their mean
-// number per unit of area.
-pub fn draw_independent(region: Region, density: F64, seed: Int) -> List<Point> fails Problem
-    uses nothing {
+// number per unit of area, and a map multiplies it.
+pub fn draw_independent(
+  region: Region,
+  density: F64,
+  seed: Int,
+  map: DensityMap? = none,
+) -> List<Point> fails Problem uses nothing {
   claim if succeeds {
-    every point in result { region.contains(point) }
+    every point in result { region.contains(point) and has_weight(map, point) }
   }
 
+  check_map(region, map)
   var rng = random.new(seed)
-  chance.draw(region, density, edit rng)
+  chance.draw(Ground.new(region, map), density, edit rng)
 }
 
 // Draws exactly `count` points that take no notice of each other.
@@ -56,7 +62,21 @@ pub fn draw_exactly(region: Region, count: Size, seed: Int) -> List<Point> uses 
   claim result.size == count and every point in result { region.contains(point) }
 
   var rng = random.new(seed)
-  chance.scatter(region, count, edit rng)
+  chance.scatter(Ground.new(region), count, edit rng)
+}
+
+// Draws exactly `count` points that fall in proportion to a map's weight. It's a call of its own
+// because a map may be refused, and `draw_exactly` never fails.
+pub fn draw_exactly_on_map(region: Region, count: Size, seed: Int, map: DensityMap) -> List<Point>
+    fails Problem uses nothing {
+  claim if succeeds {
+    result.size == count
+      and every point in result { region.contains(point) and map.weight_at(point) > 0.0 }
+  }
+
+  check_map(region, map)
+  var rng = random.new(seed)
+  chance.scatter(Ground.new(region, map), count, edit rng)
 }
 
 // Draws offspring gathered around hidden parents. Parents beyond the border, however far, send

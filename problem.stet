@@ -22,6 +22,7 @@ pub type Problem =
   | grid_too_large
   | grid_too_small
   | ragged_row(Int)
+  | no_weight
 
 pub Problem is Shown {
   fn text(self) -> Text {
@@ -48,6 +49,7 @@ pub Problem is Shown {
       :grid_too_large => "the grid is too large to measure, or has more lines than a list can hold"
       :grid_too_small => "the grid doesn't cover the region's bounds"
       :ragged_row(index) => "the map's row at index {index} isn't as long as its first"
+      :no_weight => "the map gives no area of the region a weight above 0"
     }
   }
 }

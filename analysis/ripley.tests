@@ -1,4 +1,5 @@
 import random
+import ../ground/ground { Ground }
 import ../models/chance
 import ../tests/samples { at, averages, plot, pond, regions, square }
 
@@ -44,7 +45,7 @@ test "it agrees with adding up every pair" (seed: Int) {
   var rng = random.new(seed)
   region = regions()[rng.below(3)]
   count = rng.between(2, 30)
-  points = chance.scatter(region, count, edit rng)
+  points = chance.scatter(Ground.new(region), count, edit rng)
   reach = 0.1 + 4.0 * rng.float()
   distances = [reach / 3.0, reach / 2.0, reach]
   for i, k in curve(region, points, distances) {
@@ -55,7 +56,7 @@ test "it agrees with adding up every pair" (seed: Int) {
 test "the order of the points changes no digit" (seed: Int) {
   var rng = random.new(seed)
   region = regions()[rng.below(3)]
-  var points = chance.scatter(region, 40, edit rng)
+  var points = chance.scatter(Ground.new(region), 40, edit rng)
   distances = default_distances(region, points.size)
   before = curve(region, points, distances)
   rng.shuffle(edit points)
@@ -65,7 +66,7 @@ test "the order of the points changes no digit" (seed: Int) {
 test "K at one distance doesn't depend on which others were asked for" (seed: Int) {
   var rng = random.new(seed)
   region = regions()[rng.below(3)]
-  points = chance.scatter(region, 40, edit rng)
+  points = chance.scatter(Ground.new(region), 40, edit rng)
   distances = [0.5, 1.0, 2.0, 4.0]
   expect curve(region, points, distances) == distances.map(one => curve(region, points, [one])[0])
 }
@@ -86,7 +87,10 @@ test "for independent points, K averages the area of a circle in a region of any
   var rng = random.new(1)
   region = regions()[each(0..3)]
   distances = [0.5, 2.0, 4.0]
-  curves = List.filled_by(1000, _ => curve(region, chance.scatter(region, 20, edit rng), distances))
+  curves = List.filled_by(
+    1000,
+    _ => curve(region, chance.scatter(Ground.new(region), 20, edit rng), distances),
+  )
   for i, distance in distances {
     expect averages(curves.map(values => values[i]), pi * distance * distance)
   }

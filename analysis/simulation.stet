@@ -4,6 +4,7 @@ import parallel
 import random
 import ../geometry/point { Point }
 import ../geometry/region { Region }
+import ../ground/ground { Ground }
 import ../models/chance
 import ./ripley
 
@@ -30,5 +31,5 @@ fn chance_pattern(region: Region, count: Size, seed: Int, simulation: Size) -> L
 
   // Stream 0 is left out, since a pattern that was drawn with this seed came from it.
   var rng = random.stream(seed, simulation + 1)
-  chance.scatter(region, count, edit rng)
+  chance.scatter(Ground.new(region), count, edit rng)
 }

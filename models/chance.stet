@@ -2,23 +2,27 @@
 
 import random { Rng }
 import ../geometry/point { Point }
-import ../geometry/region { Region }
+import ../ground/ground { Ground }
 import ../problem { Problem, check_count, check_not_negative }
 
-// Returns exactly `count` points, each equally likely to be anywhere in the region.
-pub fn scatter(region: Region, count: Size, edit rng: Rng) -> List<Point> {
-  claim result.size == count and every point in result { region.contains(point) }
+// Returns exactly `count` points, each of which falls in proportion to the weight.
+pub fn scatter(ground: Ground, count: Size, edit rng: Rng) -> List<Point> {
+  claim result.size == count and every point in result { ground.allows(point) }
 
   var points = List<Point>()
-  for _ in 0..count { points.push(region.random_point(edit rng)) }
+  for _ in 0..count { points.push(ground.random_point(edit rng)) }
   points
 }
 
 // Draws a Poisson process, in which the number of points is left to chance too.
-pub fn draw(region: Region, density: F64, edit rng: Rng) -> List<Point> fails Problem {
+pub fn draw(ground: Ground, density: F64, edit rng: Rng) -> List<Point> fails Problem {
   check_not_negative("density", density)
-  count = poisson_count(density * region.area, edit rng)
-  scatter(region, count, edit rng)
+  var points = List<Point>()
+  for _ in 0..poisson_count(ground.tries_for(density * ground.peak()), edit rng) {
+    if ground.try_point(edit rng) is some(point) { points.push(point) }
+  }
+
+  points
 }
 
 // Returns a number from the Poisson distribution, by counting the events that happen before time

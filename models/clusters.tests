@@ -1,4 +1,5 @@
 import math
+import ../ground/ground { Ground }
 import ../tests/samples { at, averages, mean, park, plot, regions }
 
 fn sample(region: Region, model: Clusters, seed: Int) -> Families {
@@ -53,7 +54,7 @@ test "the border is as dense as the middle, however far offspring spread" {
 fn plain_sample(region: Region, model: Clusters, seed: Int) -> Families {
   var rng = random.stream(seed, 1), families = Families { offspring: [], parents: [] }
   surroundings = Region.rectangle(-8.0, -8.0, 18.0, 18.0)
-  for parent in chance.draw(surroundings, model.parent_density, edit rng) {
+  for parent in chance.draw(Ground.new(surroundings), model.parent_density, edit rng) {
     before = families.offspring.size
     for _ in 0..chance.poisson_count(model.mean_offspring, edit rng) {
       point = match model.spread {

@@ -1,3 +1,4 @@
+import ../ground/ground { Ground }
 import ../tests/samples { averages, mean, plot, regions }
 import ./chance
 
@@ -54,7 +55,7 @@ fn sample_by_rejection(region: Region, model: Spacing, seed: Int) -> List<Point>
   repulsion = model.repulsion else panic("the model has a repulsion")
   var rng = random.stream(seed, 1)
   loop {
-    points = chance.draw(region, model.activity, edit rng)
+    points = chance.draw(Ground.new(region), model.activity, edit rng)
     if close_pairs(points, model.min_distance) > 0 { continue }
     if rng.float() < repulsion.factor.powi(close_pairs(points, repulsion.range)) { return points }
   }

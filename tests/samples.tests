@@ -3,6 +3,7 @@
 import math
 import ../geometry/point { Point }
 import ../geometry/region { Region }
+import ../ground/density_map { DensityMap }
 
 pub fn at(x: F64, y: F64) -> Point { Point { x, y } }
 
@@ -23,6 +24,16 @@ pub fn pond() -> Region { Region.disc(at(5.0, 5.0), 5.0) }
 
 // One region of each shape. All have the same bounds.
 pub fn regions() -> List<Region> { [plot(), pond(), park()] }
+
+// A map with the same bounds as those regions.
+pub fn patchwork() -> DensityMap {
+  DensityMap.new(plot().bounds, [
+    [1.0, 0.0, 3.0],
+    [0.5, 2.0, 0.0],
+    [0.0, 1.0, 1.0],
+    [6.0, 0.2, 2.0],
+  ])
+}
 
 pub fn mean(samples: [F64]) -> F64 { math.sum(samples) / F64(samples.size) }
 

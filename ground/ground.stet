@@ -1,0 +1,68 @@
+// A region with a weight at each place, which is 1 everywhere unless there's a map.
+
+import random { Rng }
+import ../geometry/point { Point }
+import ../geometry/region { Region, pieces_in }
+import ../problem { Problem }
+import ./density_map { DensityMap, plots_in }
+import ./grid { check_cover }
+import ./mosaic { Mosaic, Tile }
+
+pub type Ground {
+  pub readonly region: read Region,
+  pub readonly map: read DensityMap?,
+  mosaic: Mosaic?,  // There's one if there's a map. It covers the region, and may overhang it.
+}
+  claim (@mosaic is none) == (@map is none)
+
+// The arguments have to pass `check_map`.
+pub fn Ground.new(region: Region, map: DensityMap? = none) -> Ground {
+  some(given) = map else return Ground { region, map: none, mosaic: none }
+  var tiles = List<Tile>()
+  for plot in plots_in(given, region.bounds) {
+    for shape in pieces_in(region, plot.bounds) { tiles.push(Tile { shape, weight: plot.weight }) }
+  }
+
+  Ground { region, map: given, mosaic: Mosaic.new(tiles) }
+}
+
+pub fn check_map(region: Region, map: DensityMap?) fails Problem {
+  some(given) = map else return
+  check_cover(given.grid, region.bounds)
+  if plots_in(given, region.bounds).all(plot => pieces_in(region, plot.bounds).is_empty()) {
+    fail :no_weight
+  }
+}
+
+pub fn has_weight(map: DensityMap?, point: Point) -> Bool {
+  if map is some(given) { given.weight_at(point) > 0.0 } else { true }
+}
+
+pub fn Ground.allows(self, point: Point) -> Bool {
+  @region.contains(point) and has_weight(@map, point)
+}
+
+// Returns the greatest weight in the region.
+pub fn Ground.peak(self) -> F64 { @mosaic?.peak else 1.0 }
+
+// Returns how often to call `try_point`, on average, for this density at the peak.
+pub fn Ground.tries_for(self, peak_density: F64) -> F64 {
+  peak_density * (@mosaic?.area else @region.area)
+}
+
+// Returns a point that falls in proportion to the weight, or none if it fell on an overhang.
+pub fn Ground.try_point(self, edit rng: Rng) -> Point? {
+  claim if result is some(point) { @allows(point) }
+
+  some(mosaic) = @mosaic else return @region.random_point(edit rng)
+  point = mosaic.random_point(edit rng)
+  if @allows(point) { point } else { none }
+}
+
+pub fn Ground.random_point(self, edit rng: Rng) -> Point {
+  claim @allows(result)
+
+  loop {
+    if @try_point(edit rng) is some(point) { return point }
+  }
+}

@@ -1,0 +1,66 @@
+// A user's calls on ground where the density varies.
+
+import pointpatterns { DensityMap, Problem, Region }
+import ./samples { at, averages, ring }
+
+fn field() -> Region { Region.rectangle(0.0, 0.0, 100.0, 100.0) }
+fn left_half() -> Region { Region.rectangle(0.0, 0.0, 50.0, 100.0) }
+
+// The weight is `left` up to x = 50, and `right` from there on.
+fn halves(left: F64, right: F64) -> DensityMap { DensityMap.new(field().bounds, [[left, right]]) }
+
+// A map of the field with `size` columns and rows, whose weights come from their column and row.
+fn map_by(size: Size, weight: fn(Int, Int) -> F64) -> DensityMap {
+  rows = List.filled_by(size, row => List.filled_by(size, column => weight(column, row)))
+  DensityMap.new(field().bounds, rows)
+}
+
+test "a fixed count of points falls in proportion to the weight, in any unit" {
+  unit = each(1.0, 5e-324, 4e307)
+  points = pointpatterns.draw_exactly_on_map(field(), 100_000, 1, halves(unit, 4.0 * unit))
+  expect points.size == 100_000 and (points.count(point => point.x >= 50.0) - 80_000).abs() <= 600
+}
+
+test "a map multiplies the density of independent points" {
+  map = halves(1.0, 4.0)
+  patterns = List.filled_by(300, seed => pointpatterns.draw_independent(field(), 0.01, seed, map))
+  expect averages(patterns.map(points => F64(points.size)), 250.0)
+  expect averages(patterns.map(points => F64(points.count(point => point.x < 50.0))), 50.0)
+  expect pointpatterns.draw_independent(field(), 1.0, 1, halves(1.0, 1e300)) fails :too_many_points
+}
+
+test "weights beyond the region make no difference, however great" {
+  expect pointpatterns.draw_independent(left_half(), 0.01, 1, halves(2.0, 1e308))
+    == pointpatterns.draw_independent(left_half(), 0.01, 1, halves(2.0, 0.0))
+}
+
+test "a speck of the region that has all of the weight is drawn in at once" {
+  map = map_by(10, (column, row) => F64(Int(column == 1 and row == 0)))
+  disc = Region.disc(at(35.0, 30.0), 25.0 + 1e-9)
+  triangle = Region.polygon([at(20.0 - 1e-9, 10.0 - 1e-9), at(90.0, 30.0), at(40.0, 90.0)])
+  points = pointpatterns.draw_exactly_on_map(each(disc, triangle), 100, 1, map)
+  expect points.all(point => point.distance_to(at(20.0, 10.0)) < 1e-8 and point.x < 20.0)
+}
+
+fn check_refused(region: Region, map: DensityMap, problem: Problem) {
+  expect pointpatterns.draw_independent(region, 0.01, 1, map) fails problem
+  expect pointpatterns.draw_exactly_on_map(region, 0, 1, map) fails problem
+}
+
+test "a map is refused if it gives no area of the region a weight" {
+  check_refused(left_half(), halves(0.0, 4.0), :no_weight)
+  check_refused(field(), halves(0.0, -0.0), :no_weight)
+
+  // The second of these cells touches the disc at (20, 10).
+  weighted = each(0, 1)
+  corner = map_by(10, (column, row) => F64(Int(column == weighted and row == 0)))
+  check_refused(Region.disc(at(50.0, 50.0), 50.0), corner, :no_weight)
+
+  above_diagonal = map_by(7, (column, row) => F64(Int(row > column)))
+  check_refused(Region.polygon(ring([(0, 0), (100, 0), (100, 100)])), above_diagonal, :no_weight)
+}
+
+test "a map is refused if it doesn't cover the region, or has a negative weight" {
+  check_refused(Region.rectangle(0.0, 0.0, 101.0, 100.0), halves(1.0, 4.0), :grid_too_small)
+  expect halves(1.0, -1.0) fails :negative(_)
+}
