@@ -80,11 +80,16 @@ pub fn draw_exactly_on_map(region: Region, count: Size, seed: Int, map: DensityM
 }
 
 // Draws offspring gathered around hidden parents. Parents beyond the border, however far, send
-// their share of offspring into the region.
-pub fn draw_clustered(region: Region, model: Clusters, seed: Int) -> Families fails Problem
-    uses nothing {
+// their share of offspring into the region. A map multiplies the density of offspring where they
+// land, and leaves the parents even.
+pub fn draw_clustered(
+  region: Region,
+  model: Clusters,
+  seed: Int,
+  map: DensityMap? = none,
+) -> Families fails Problem uses nothing {
   claim if succeeds {
-    every point in result.points() { region.contains(point) }
+    every point in result.points() { region.contains(point) and has_weight(map, point) }
   }
 
   claim if succeeds {
@@ -103,8 +108,9 @@ pub fn draw_clustered(region: Region, model: Clusters, seed: Int) -> Families fa
 
   claim if succeeds { clusters.has_no_childless_parent(result) }
 
+  check_map(region, map)
   var rng = random.new(seed)
-  clusters.draw(region, model, edit rng)
+  clusters.draw(Ground.new(region, map), model, edit rng)
 }
 
 // Draws points that discourage close neighbors. Points beyond the border push on those inside it.

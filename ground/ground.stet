@@ -45,6 +45,16 @@ pub fn Ground.allows(self, point: Point) -> Bool {
 // Returns the greatest weight in the region.
 pub fn Ground.peak(self) -> F64 { @mosaic?.peak else 1.0 }
 
+// Thins points that come at the peak's density down to the density where they are.
+pub fn Ground.keeps(self, point: Point, edit rng: Rng) -> Bool {
+  claim if result { @allows(point) }
+
+  if not @region.contains(point) { return false }
+  some(map) = @map else return true
+  weight = map.weight_at(point)
+  weight > 0.0 and rng.float() < weight / @peak()
+}
+
 // Returns how often to call `try_point`, on average, for this density at the peak.
 pub fn Ground.tries_for(self, peak_density: F64) -> F64 {
   peak_density * (@mosaic?.area else @region.area)

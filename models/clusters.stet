@@ -2,7 +2,7 @@
 
 import random { Rng }
 import ../geometry/point { Point, check_bounds, random_in_disc }
-import ../geometry/region { Region }
+import ../ground/ground { Ground }
 import ../problem { Problem, check_count, check_not_negative, check_positive }
 import ./chance
 
@@ -32,30 +32,33 @@ pub fn Families.points(self) -> List<Point> { @offspring.map(child => child.poin
 // reaches the region has exactly one member that was the first to land in it. This proposes such
 // members at the density of all offspring, and gives each a parent and a time of birth. If an elder
 // sibling also lands in the region, it wasn't the first, and the family is dropped.
-pub fn draw(region: Region, model: Clusters, edit rng: Rng) -> Families fails Problem {
-  claim if succeeds { is_sound(result, region, model.spread) }
+//
+// On a map, the time is multiplied by the greatest weight, and offspring only survive with the
+// share of that weight that there is where they land.
+pub fn draw(ground: Ground, model: Clusters, edit rng: Rng) -> Families fails Problem {
+  claim if succeeds { is_sound(result, ground, model.spread) }
   claim if succeeds { has_no_childless_parent(result) }
 
-  check_model(region, model)
+  check_model(ground, model)
   var families = Families { offspring: [], parents: [] }
-  density = model.parent_density * model.mean_offspring
-  for _ in 0..chance.poisson_count(density * region.area, edit rng) {
-    invariant is_sound(families, region, model.spread), has_no_childless_parent(families)
+  lifetime = model.mean_offspring * ground.peak()
+  for _ in 0..chance.poisson_count(ground.tries_for(model.parent_density * lifetime), edit rng) {
+    invariant is_sound(families, ground, model.spread), has_no_childless_parent(families)
 
-    first = region.random_point(edit rng)
+    first = ground.try_point(edit rng) else continue
 
     // A spread is symmetric, so a parent lies around its child as the child does around it.
     spec state = rng
     parent = random_near(first, model.spread, edit rng)
     prove identical(parent, peek_near(first, model.spread, state))
-    born = model.mean_offspring * rng.float()
-    if next_inside(region, parent, model.spread, born, edit rng) is not none { continue }
+    born = lifetime * rng.float()
+    if next_inside(ground, parent, model.spread, born, edit rng) is not none { continue }
 
     index = families.parents.size
     families.parents.push(parent)
     families.offspring.push(Offspring { point: first, parent: index })
-    var time_left = model.mean_offspring - born
-    while next_inside(region, parent, model.spread, time_left, edit rng) is some(birth) {
+    var time_left = lifetime - born
+    while next_inside(ground, parent, model.spread, time_left, edit rng) is some(birth) {
       families.offspring.push(Offspring { point: birth.point, parent: index })
       time_left = birth.time_left
     }
@@ -64,10 +67,10 @@ pub fn draw(region: Region, model: Clusters, edit rng: Rng) -> Families fails Pr
   families
 }
 
-// Every point is in the region, and was scattered from the parent that it names.
-pub spec fn is_sound(families: Families, region: Region, spread: Spread) -> Bool {
+// Every point is in the region and on some weight, and was scattered from the parent that it names.
+pub spec fn is_sound(families: Families, ground: Ground, spread: Spread) -> Bool {
   every child in families.offspring {
-    region.contains(child.point)
+    ground.allows(child.point)
       and child.parent < families.parents.size
       and is_scattered_from(child.point, families.parents[child.parent], spread)
   }
@@ -99,16 +102,16 @@ fn peek_near(center: Point, spread: Spread, rng: Rng) -> Point {
 
 type Birth { point: Point, time_left: F64 }
 
-// Gives a parent offspring until one lands in the region, or returns none if the time runs out.
-fn next_inside(region: Region, parent: Point, spread: Spread, time: F64, edit rng: Rng) -> Birth? {
+// Gives a parent offspring until one survives in the region, or returns none if the time runs out.
+fn next_inside(ground: Ground, parent: Point, spread: Spread, time: F64, edit rng: Rng) -> Birth? {
   claim if result is some(birth) {
-    region.contains(birth.point) and is_scattered_from(birth.point, parent, spread)
+    ground.allows(birth.point) and is_scattered_from(birth.point, parent, spread)
   }
 
   var time_left = time - chance.wait(edit rng)
   while time_left > 0.0 {
     point = random_near(parent, spread, edit rng)
-    if region.contains(point) { return Birth { point, time_left } }
+    if ground.keeps(point, edit rng) { return Birth { point, time_left } }
     time_left -= chance.wait(edit rng)
   }
 
@@ -126,14 +129,14 @@ fn random_near(center: Point, spread: Spread, edit rng: Rng) -> Point {
   }
 }
 
-fn check_model(region: Region, model: Clusters) fails Problem {
+fn check_model(ground: Ground, model: Clusters) fails Problem {
   check_not_negative("parent_density", model.parent_density)
   check_not_negative("mean_offspring", model.mean_offspring)
-  check_count(model.mean_offspring)
+  check_count(model.mean_offspring * ground.peak())
   scale = match model.spread {
     :gaussian(length) | :disc(length) => length
   }
 
   check_positive("spread", scale)
-  check_bounds(region.bounds.widened(scale))
+  check_bounds(ground.region.bounds.widened(scale))
 }

@@ -1,10 +1,11 @@
 import math
-import ../ground/ground { Ground }
-import ../tests/samples { at, averages, mean, park, plot, regions }
+import ../geometry/region { Region }
+import ../ground/density_map { DensityMap }
+import ../tests/samples { at, averages, mean, park, patchwork, plot, regions }
 
-fn sample(region: Region, model: Clusters, seed: Int) -> Families {
+fn sample(region: Region, model: Clusters, seed: Int, map: DensityMap? = none) -> Families {
   var rng = random.new(seed)
-  draw(region, model, edit rng)
+  draw(Ground.new(region, map), model, edit rng)
 }
 
 fn model_of(spread: Spread) -> Clusters {
@@ -90,6 +91,39 @@ test "it agrees with the textbook way on points, parents, outside parents and cl
   expect mean(ours.map(row => row[2])) > 1.0
   for column in 0..4 {
     expect averages(List.filled_by(1000, i => ours[i][column] - plain[i][column]), 0.0)
+  }
+}
+
+// The textbook way on a map: six times the offspring, of which each survives by its weight over 6.
+fn plain_sample_on(map: DensityMap, region: Region, model: Clusters, seed: Int) -> Families {
+  all = plain_sample(region, Clusters { ..model, mean_offspring: 6.0 * model.mean_offspring }, seed)
+  var rng = random.stream(seed, 2), families = Families { offspring: [], parents: [] }
+  for child in all.offspring {
+    if 6.0 * rng.float() >= map.weight_at(child.point) { continue }
+    parent = all.parents[child.parent]
+    if families.parents.last() != parent { families.parents.push(parent) }
+    families.offspring.push(Offspring { point: child.point, parent: families.parents.size - 1 })
+  }
+
+  families
+}
+
+test "on a map, it agrees with the textbook way too" {
+  (region, spread) = each((park(), Spread.disc(2.0)), (regions()[1], Spread.gaussian(1.0)))
+  (map, model) = (patchwork(), Clusters { parent_density: 0.1, mean_offspring: 2.0, spread })
+  ours = List.filled_by(1000, seed => summary(region, sample(region, model, seed, map)))
+  plain = List.filled_by(1000, seed => summary(region, plain_sample_on(map, region, model, seed)))
+  for column in 0..4 {
+    expect averages(List.filled_by(1000, i => ours[i][column] - plain[i][column]), 0.0)
+  }
+}
+
+test "on a map, each point is on some weight and within reach of its parent" (seed: Int) {
+  (region, map) = (regions()[each(0..3)], patchwork())
+  families = sample(region, model_of(:disc(1.5)), seed, map)
+  for child in families.offspring {
+    expect region.contains(child.point) and map.weight_at(child.point) > 0.0
+    expect child.point.distance_to(families.parents[child.parent]) <= 1.5 + 1e-12
   }
 }
 

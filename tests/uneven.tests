@@ -1,6 +1,6 @@
 // A user's calls on ground where the density varies.
 
-import pointpatterns { DensityMap, Problem, Region }
+import pointpatterns { Clusters, DensityMap, Problem, Region }
 import ./samples { at, averages, ring }
 
 fn field() -> Region { Region.rectangle(0.0, 0.0, 100.0, 100.0) }
@@ -42,9 +42,30 @@ test "a speck of the region that has all of the weight is drawn in at once" {
   expect points.all(point => point.distance_to(at(20.0, 10.0)) < 1e-8 and point.x < 20.0)
 }
 
+const groves = Clusters { parent_density: 0.003, mean_offspring: 10.0, spread: :gaussian(2.0) }
+
+test "offspring follow the weight where they land, and their parents may stand on weight 0" {
+  map = halves(0.0, 2.0)
+  draws = List.filled_by(500, seed => pointpatterns.draw_clustered(field(), groves, seed, map))
+  expect draws.any(families => families.parents.any(parent => parent.x < 50.0))
+
+  patterns = draws.map(families => families.points())
+  expect patterns.all(points => points.all(point => point.x >= 50.0))
+  expect averages(patterns.map(points => F64(points.size)), 300.0)
+  for from in [50.0, 70.0, 95.0] {
+    expect averages(patterns.map(points => F64(points.count(p => from <= p.x < from + 5.0))), 30.0)
+  }
+}
+
+test "a weight that calls for too large a family is refused, however few parents there are" {
+  rare = Clusters { ..groves, parent_density: 1e-30 }
+  expect pointpatterns.draw_clustered(field(), rare, 1, halves(1.0, 1e20)) fails :too_many_points
+}
+
 fn check_refused(region: Region, map: DensityMap, problem: Problem) {
   expect pointpatterns.draw_independent(region, 0.01, 1, map) fails problem
   expect pointpatterns.draw_exactly_on_map(region, 0, 1, map) fails problem
+  expect pointpatterns.draw_clustered(region, groves, 1, map) fails problem
 }
 
 test "a map is refused if it gives no area of the region a weight" {
