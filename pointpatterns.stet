@@ -114,15 +114,17 @@ pub fn draw_clustered(
 }
 
 // Draws points that discourage close neighbors. Points beyond the border push on those inside it.
+// A map multiplies the activity, beyond the border too.
 // The result isn't in a random order, so shuffle it before you take a part of it.
 pub fn draw_spaced(
   region: Region,
   model: Spacing,
   seed: Int,
   effort: Effort = Effort {},
+  map: DensityMap? = none,
 ) -> List<Point> fails Problem uses nothing {
   claim if succeeds {
-    every point in result { region.contains(point) }
+    every point in result { region.contains(point) and has_weight(map, point) }
   }
 
   claim if succeeds {
@@ -142,7 +144,7 @@ pub fn draw_spaced(
   spec margin = effort.margin * max(model.min_distance, model.repulsion?.range else 0.0)
 
   claim if succeeds { spacing.run_chain returned _ }
-  claim before spacing.run_chain(box, _, sweeps, _) {
+  claim before spacing.run_chain(box, _, sweeps, _, _) {
     sweeps == effort.sweeps
       and identical(box.left, region.bounds.left - margin)
       and identical(box.bottom, region.bounds.bottom - margin)
@@ -150,8 +152,9 @@ pub fn draw_spaced(
       and identical(box.top, region.bounds.top + margin)
   }
 
+  check_map(region, map)
   var rng = random.new(seed)
-  spacing.draw(region, model, effort, edit rng)
+  spacing.draw(region, map, model, effort, edit rng)
 }
 
 // Returns Ripley's K at each distance, corrected for the neighbors that are beyond the border. For

@@ -1,11 +1,17 @@
 // Points that discourage close neighbors (a Strauss process, with an optional hard core).
 
+part patches
+
 import math { pi }
 import random { Rng }
 import ../geometry/neighbors { NeighborGrid }
 import ../geometry/point { Bounds, Point, check_bounds, random_in_bounds }
 import ../geometry/region { Region }
 import ../geometry/separation { Direction, are_apart, check_apart, position }
+import ../geometry/trapezoid { Trapezoid }
+import ../ground/density_map { DensityMap, plots_in }
+import ../ground/ground { has_weight }
+import ../ground/mosaic { Mosaic, Tile }
 import ../problem { Problem, check_count, check_not_negative, check_positive }
 
 // Each pair that's closer than `range` makes a pattern `factor` times as likely, from 0 to 1.
@@ -24,17 +30,22 @@ pub data Effort {
   margin: F64 = 5.0,
 }
 
-pub fn draw(region: Region, model: Spacing, effort: Effort, edit rng: Rng) -> List<Point>
-    fails Problem {
+pub fn draw(
+  region: Region,
+  map: DensityMap?,
+  model: Spacing,
+  effort: Effort,
+  edit rng: Rng,
+) -> List<Point> fails Problem {
   claim if succeeds { are_apart(result, hard_distance(model)) }
   claim if succeeds {
-    every point in result { region.contains(point) }
+    every point in result { region.contains(point) and has_weight(map, point) }
   }
 
   check_model(model, effort)
   rules = Rules.new(model)
   box = region.bounds.widened(effort.margin * rules.reach)
-  var points = run_chain(box, rules, effort.sweeps, edit rng)
+  var points = run_chain(box, rules, effort.sweeps, map, edit rng)
   points.retain(point => region.contains(point))
 
   // The check is quickest along the region's longer side.
@@ -57,9 +68,15 @@ fn hard_distance(model: Spacing) -> F64 {
 
 // Runs a Metropolis-Hastings chain in a box, and returns all of the box's points.
 // It works on one cell at a time, which keeps a large pattern's reads in the cache.
-fn run_chain(bounds: Bounds, rules: Rules, sweeps: Int, edit rng: Rng) -> List<Point>
-    fails Problem {
+fn run_chain(
+  bounds: Bounds,
+  rules: Rules,
+  sweeps: Int,
+  map: DensityMap?,
+  edit rng: Rng,
+) -> List<Point> fails Problem {
   check_bounds(bounds)
+  if map is some(given) { return run_chain_on(given, bounds, rules, sweeps, edit rng) }
   expected = rules.rough_density() * bounds.area()
   check_count(expected)
 
@@ -67,7 +84,11 @@ fn run_chain(bounds: Bounds, rules: Rules, sweeps: Int, edit rng: Rng) -> List<P
   tries = 1 + (expected / F64(grid.cells.size)).to_int_clamped(0)
   for _ in 0..sweeps {
     for cell in 0..grid.cells.size {
-      for _ in 0..tries { try_change(edit grid, cell, rules, edit rng) }
+      site = Site { cell, others: 0, count_if_unhindered: rules.activity * grid.cell_area() }
+      box = grid.cell_bounds(cell)
+      for _ in 0..tries {
+        try_change(edit grid, site, rules, edit rng, (edit own) => random_in_bounds(box, edit own))
+      }
     }
   }
 
@@ -99,10 +120,11 @@ fn Rules.welcome(self, grid: NeighborGrid, point: Point) -> F64 {
 
 // Estimates the pattern's density, which only sets the size of the cells and of a sweep. The
 // density is about activity * exp(-density * shadow), where shadow is the area that a point denies
-// to others, and this is Winitzki's approximate solution.
-fn Rules.rough_density(self) -> F64 {
-  core = pi * @min_distance * @min_distance
-  shadow = core + (1.0 - @factor) * (pi * @reach * @reach - core)
+// to others, and this is Winitzki's approximate solution. A point can't deny more than the `room`
+// that there is.
+fn Rules.rough_density(self, room: F64 = F64.infinity()) -> F64 {
+  core = min(pi * @min_distance * @min_distance, room)
+  shadow = core + (1.0 - @factor) * (min(pi * @reach * @reach, room) - core)
   if @activity * shadow < 1e-9 { return @activity }
   log = (@activity * shadow).log1p()
   log * (1.0 - log.log1p() / (2.0 + log)) / shadow
@@ -110,14 +132,24 @@ fn Rules.rough_density(self) -> F64 {
 
 type Change = add | remove | move
 
-// Proposes a change within one cell, and accepts it with the chance that keeps the model's
-// distribution. That only holds if adding and removing are proposed equally often.
-fn try_change(edit grid: NeighborGrid, cell: Int, rules: Rules, edit rng: Rng) {
-  count = grid.cells[cell].size
-  count_if_unhindered = rules.activity * grid.cell_area()
+// One of the chain's cells, or a patch of one. The cell's first `others` points aren't in it.
+type Site { cell: Int, others: Size, count_if_unhindered: F64 }
+
+// Proposes a change within one site, and accepts it with the chance that keeps the model's
+// distribution. That only holds if adding and removing are proposed equally often, and if
+// `propose` gives places in proportion to the activity there.
+fn try_change(
+  edit grid: NeighborGrid,
+  site: Site,
+  rules: Rules,
+  edit rng: Rng,
+  propose: fn(edit Rng) -> Point?,
+) {
+  Site { cell, others, count_if_unhindered } = site
+  count = grid.cells[cell].size - others
   change = Change.all[rng.below(3)]
   if change is :add {
-    added = try_place(grid, cell, edit rng) else return
+    added = in_cell(grid, cell, propose(edit rng)) else return
     if rng.float() * F64(count + 1) < count_if_unhindered * rules.welcome(grid, added) {
       grid.cells[cell].push(added)
     }
@@ -128,20 +160,20 @@ fn try_change(edit grid: NeighborGrid, cell: Int, rules: Rules, edit rng: Rng) {
   if count == 0 { return }
 
   // The point is taken out first, so that it isn't its own neighbor.
-  var point = grid.cells[cell].swap_remove(rng.below(count))
+  var point = grid.cells[cell].swap_remove(others + rng.below(count))
   threshold = rng.float() * rules.welcome(grid, point)
   if change is :remove {
     if threshold * count_if_unhindered < F64(count) { return }
-  } else if try_place(grid, cell, edit rng) is some(moved) {
+  } else if in_cell(grid, cell, propose(edit rng)) is some(moved) {
     if threshold < rules.welcome(grid, moved) { point = moved }
   }
 
   grid.cells[cell].push(point)
 }
 
-// Returns a random place in a cell, or none if rounding put it in the next one.
-fn try_place(grid: NeighborGrid, cell: Int, edit rng: Rng) -> Point? {
-  point = random_in_bounds(grid.cell_bounds(cell), edit rng)
+// Returns a proposed place, or none if rounding put it in the next cell.
+fn in_cell(grid: NeighborGrid, cell: Int, proposed: Point?) -> Point? {
+  point = try proposed
   if grid.cell_of(point) == cell { point } else { none }
 }
 

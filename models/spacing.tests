@@ -1,10 +1,16 @@
 import ../ground/ground { Ground }
-import ../tests/samples { averages, mean, plot, regions }
+import ../tests/samples { at, averages, mean, patchwork, plot, regions }
 import ./chance
 
-fn sample(region: Region, model: Spacing, seed: Int, effort: Effort = Effort {}) -> List<Point> {
+fn sample(
+  region: Region,
+  model: Spacing,
+  seed: Int,
+  effort: Effort = Effort {},
+  map: DensityMap? = none,
+) -> List<Point> {
   var rng = random.new(seed)
-  draw(region, model, effort, edit rng)
+  draw(region, map, model, effort, edit rng)
 }
 
 fn close_pairs(points: [Point], limit: F64) -> Int {
@@ -130,4 +136,99 @@ test "a model is checked" {
 
   attraction = Repulsion { range: 1.0, factor: 1.1 }
   expect sample(plot(), Spacing { activity: 1.0, repulsion: attraction }, 1) fails :factor_above_one
+}
+
+test "on a map, points are inside, apart and on some weight" (seed: Int, shape: u8, power: u8) {
+  (region, map) = (regions()[Int(shape) % 3], patchwork())
+  model = Spacing { activity: F64(10).powi(Int(power) % 8 - 1), min_distance: 1.0 }
+  points = sample(region, model, seed, Effort { sweeps: 3, margin: 1.0 }, map)
+  expect points.all(point => region.contains(point) and map.weight_at(point) > 0.0)
+  expect close_pairs(points, 1.0) == 0
+}
+
+// The model's definition on the patchwork, whose greatest weight is 6.
+fn sample_on_patchwork(model: Spacing, seed: Int) -> List<Point> {
+  repulsion = model.repulsion else panic("the model has a repulsion")
+  (region, map) = (plot(), patchwork())
+  var rng = random.stream(seed, 1)
+  loop {
+    even = chance.draw(Ground.new(region), 6.0 * model.activity, edit rng)
+    points = even.filter(point => 6.0 * rng.float() < map.weight_at(point))
+    if close_pairs(points, model.min_distance) > 0 { continue }
+    if rng.float() < repulsion.factor.powi(close_pairs(points, repulsion.range)) { return points }
+  }
+}
+
+test "on a map, it agrees with the model's definition on close pairs and on each weight's points" {
+  repulsion = Repulsion { range: 2.0, factor: 0.5 }
+  model = Spacing { activity: 0.06, min_distance: 0.6, repulsion }
+  map = patchwork()
+  ours = List.filled_by(1500, seed => {
+    sample(plot(), model, seed, Effort { sweeps: 40, margin: 0.0 }, map)
+  })
+
+  plain = List.filled_by(1500, seed => sample_on_patchwork(model, seed))
+  pairs = List.filled_by(1500, i => F64(close_pairs(ours[i], 2.0) - close_pairs(plain[i], 2.0)))
+  expect averages(pairs, 0.0)
+  for weight in [0.2, 0.5, 1.0, 2.0, 3.0, 6.0] {
+    extra = List.filled_by(1500, i => {
+      ours[i].count(p => map.weight_at(p) == weight)
+        - plain[i].count(p => map.weight_at(p) == weight)
+    })
+
+    expect averages(extra.map(count => F64(count)), 0.0)
+  }
+}
+
+test "beyond the map, the chain's activity follows the nearest cell" {
+  map = DensityMap.new(plot().bounds, [[1.0, 0.0], [0.0, 3.0]])
+  var rng = random.new(1)
+  box = plot().bounds.widened(5.0)
+  points = run_chain(box, Rules.new(Spacing { activity: 4.0 }), 40, map, edit rng)
+  (low, high) =
+    (points.count(p => p.x < 5.0 and p.y < 5.0), points.count(p => p.x >= 5.0 and p.y >= 5.0))
+  expect low + high == points.size and (low - 400).abs() < 80 and (high - 1200).abs() < 140
+}
+
+// Two specks of 0.1 by 0.1, which are 2.8 apart. Each has room for one point.
+fn specks(first: F64, second: F64, elsewhere: F64) -> DensityMap {
+  var rows = List.filled(100, List.filled(100, elsewhere))
+  rows[40][40] = first
+  rows[60][60] = second
+  DensityMap.new(plot().bounds, rows)
+}
+
+test "specks of great weight are found, and don't starve each other or the ground around them" {
+  model = Spacing { activity: 0.2, min_distance: 0.5 }
+  effort = Effort { sweeps: 40, margin: 1.0 }
+  (rich, plain) = (specks(1e15, 1e9, 1.0), specks(1.0, 1.0, 1.0))
+  (first, second) = (at(4.05, 4.05), at(6.05, 6.05))
+  extra = List.filled_by(60, seed => {
+    points = sample(plot(), model, seed, effort, rich)
+    expect points.count(point => rich.weight_at(point) > 1.0) == 2
+    counts = [points, sample(plot(), model, seed, effort, plain)].map(pattern => {
+      pattern.count(p => 0.6 < min(p.distance_to(first), p.distance_to(second)) < 2.0)
+    })
+
+    F64(counts[0] - counts[1])
+  })
+
+  expect averages(extra, 0.0)
+}
+
+// With n points in it, a speck is 1000^n / n! * factor^(n (n - 1) / 2) times as likely as when
+// bare.
+test "a speck fills up as far as a weak repulsion lets it" {
+  model = Spacing { activity: 1.0, repulsion: Repulsion { range: 2.0, factor: 0.99 } }
+  var odds = 1.0, total = 1.0, weighted = 0.0
+  for n in 1..400 {
+    odds *= 1000.0 / F64(n) * F64(0.99).powi(n - 1)
+    total += odds
+    weighted += F64(n) * odds
+  }
+
+  map = specks(1e5, 0.0, 0.0)
+  counts =
+    List.filled_by(10, seed => F64(sample(plot(), model, seed, Effort { sweeps: 30 }, map).size))
+  expect averages(counts, weighted / total)
 }

@@ -1,7 +1,9 @@
 // A pattern has to look the same at the border as in the middle. These tests make a user's calls,
 // and compare a small region with a window of the same size in the middle of a large one.
 
-import pointpatterns { Clusters, Effort, Point, Problem, Region, Repulsion, Spacing, Spread }
+import pointpatterns {
+  Clusters, DensityMap, Effort, Point, Problem, Region, Repulsion, Spacing, Spread,
+}
 import ./samples { averages, park, plot, pond }
 
 fn window() -> Region { Region.rectangle(0.0, 0.0, 2.0, 2.0) }
@@ -46,6 +48,26 @@ test "a clustered pattern doesn't notice the border" {
   spread: Spread = each(:gaussian(0.8), :disc(1.5))
   model = Clusters { parent_density: 0.2, mean_offspring: 5.0, spread }
   check_border((region, seed) => pointpatterns.draw_clustered(region, model, seed).points())
+}
+
+// The map ends at the region's border, and its cells are cut differently in the two regions.
+fn level_map(region: Region) -> DensityMap {
+  DensityMap.new(region.bounds, List.filled(2, List.filled(3, 2.5)))
+}
+
+test "on a map whose weights are all equal, a spaced pattern doesn't notice the border" {
+  set_time_limit(120s)
+  (model, effort) = (Spacing { activity: 4.0, min_distance: 1.0 }, Effort { sweeps: 8 })
+  check_border((region, seed) => {
+    pointpatterns.draw_spaced(region, model, seed, effort, level_map(region))
+  })
+}
+
+test "on a map whose weights are all equal, a clustered pattern doesn't notice the border" {
+  model = Clusters { parent_density: 0.2, mean_offspring: 2.0, spread: :gaussian(0.8) }
+  check_border((region, seed) => {
+    pointpatterns.draw_clustered(region, model, seed, level_map(region)).points()
+  })
 }
 
 test "spaced points in a hole or a notch push on those in the region" {

@@ -1,6 +1,6 @@
 // A user's calls on ground where the density varies.
 
-import pointpatterns { Clusters, DensityMap, Problem, Region }
+import pointpatterns { Clusters, DensityMap, Effort, Problem, Region, Spacing }
 import ./samples { at, averages, ring }
 
 fn field() -> Region { Region.rectangle(0.0, 0.0, 100.0, 100.0) }
@@ -62,10 +62,33 @@ test "a weight that calls for too large a family is refused, however few parents
   expect pointpatterns.draw_clustered(field(), rare, 1, halves(1.0, 1e20)) fails :too_many_points
 }
 
+const shade = Spacing { activity: 0.05, min_distance: 3.0 }
+
+test "spaced points keep off weight 0, and keep apart across a change of weight" {
+  seed = each(0..3)
+  one_sided = pointpatterns.draw_spaced(field(), shade, seed, map: halves(0.0, 2.0))
+  expect one_sided.size > 100 and one_sided.all(point => point.x >= 50.0)
+
+  points = pointpatterns.draw_spaced(field(), shade, seed, map: halves(1.0, 10.0))
+  expect 0 < points.count(point => point.x < 50.0) < points.count(point => point.x >= 50.0)
+  expect points.all(a => points.count(b => a.distance_to(b) < 3.0) == 1)
+}
+
+test "a weight of 2 everywhere is the same as twice the activity" {
+  (map, effort) = (halves(2.0, 2.0), Effort { sweeps: 60 })
+  extra = List.filled_by(30, seed => {
+    doubled = pointpatterns.draw_spaced(field(), Spacing { ..shade, activity: 0.1 }, seed, effort)
+    F64(pointpatterns.draw_spaced(field(), shade, seed, effort, map).size - doubled.size)
+  })
+
+  expect averages(extra, 0.0)
+}
+
 fn check_refused(region: Region, map: DensityMap, problem: Problem) {
   expect pointpatterns.draw_independent(region, 0.01, 1, map) fails problem
   expect pointpatterns.draw_exactly_on_map(region, 0, 1, map) fails problem
   expect pointpatterns.draw_clustered(region, groves, 1, map) fails problem
+  expect pointpatterns.draw_spaced(region, shade, 1, map: map) fails problem
 }
 
 test "a map is refused if it gives no area of the region a weight" {
