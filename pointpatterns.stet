@@ -159,10 +159,17 @@ pub fn draw_spaced(
 
 // Returns Ripley's K at each distance, corrected for the neighbors that are beyond the border. For
 // independent points it's about pi * distance^2. Clumping raises it, and spacing lowers it.
-pub fn ripley_k(region: Region, points: [Point], distances: [F64]) -> List<F64> fails Problem {
-  ripley.check_pattern(region, points)
+// On a map, each pair counts 1 over the product of its two weights.
+pub fn ripley_k(
+  region: Region,
+  points: [Point],
+  distances: [F64],
+  map: DensityMap? = none,
+) -> List<F64> fails Problem {
+  check_map(region, map)
+  ripley.check_pattern(region, points, map)
   ripley.check_distances(distances)
-  ripley.curve(region, points, distances)
+  ripley.curve(region, points, distances, map)
 }
 
 // Returns 50 distances that suit a pattern of `count` points.

@@ -23,6 +23,7 @@ pub type Problem =
   | grid_too_small
   | ragged_row(Int)
   | no_weight
+  | point_on_zero_weight(Int)
 
 pub Problem is Shown {
   fn text(self) -> Text {
@@ -50,6 +51,7 @@ pub Problem is Shown {
       :grid_too_small => "the grid doesn't cover the region's bounds"
       :ragged_row(index) => "the map's row at index {index} isn't as long as its first"
       :no_weight => "the map gives no area of the region a weight above 0"
+      :point_on_zero_weight(index) => "the point at index {index} is where the map's weight is 0"
     }
   }
 }

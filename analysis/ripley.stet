@@ -1,9 +1,11 @@
 // Ripley's K: the mean number of neighbors within a distance, divided by the density of points.
 
-import math { pi }
+import math { ExactSum, pi }
 import ../geometry/neighbors { NeighborGrid }
 import ../geometry/point { Point }
 import ../geometry/region { Region, border_near }
+import ../ground/density_map { DensityMap }
+import ../ground/ground { has_weight }
 import ../problem { Problem, check_not_negative }
 
 // A neighbor stands in for at most 100. Otherwise one pair in opposite corners would make K
@@ -15,19 +17,29 @@ const least_share = 0.01
 // coarse enough that a whole weight stays whole, despite the rounding in its angles.
 const parts_per_neighbor = F64(1 << 40)
 
+// This keeps a mass's square from overflowing. Only one point can reach it, and the pairs without
+// that point then count for so little that K is off by under 1e-120 of the region's area.
+const greatest_mass = 1e150
+
 const default_steps = 50
 
 // Returns K at each distance. The arguments have to pass `check_pattern` and `check_distances`.
 //
 // This uses Ripley's isotropic correction: if only half of the circle through a neighbor is in the
 // region, that neighbor stands in for two.
-pub fn curve(region: Region, points: [Point], distances: [F64]) -> List<F64> {
+pub fn curve(
+  region: Region,
+  points: [Point],
+  distances: [F64],
+  map: DensityMap? = none,
+) -> List<F64> {
   require points.size >= 2, distances.size >= 1
   claim result.size == distances.size
 
   reach = distances[distances.size - 1]
   var grid = NeighborGrid.new(region.bounds, F64(points.size), reach / 2.0)
   for point in points { grid.cells[grid.cell_of(point)].push(point) }
+  if map is some(given) { return curve_on_map(region, given, grid, distances) }
 
   // Each pair is added at the first distance that takes it in.
   var added = List.filled(distances.size, i128(0))
@@ -53,6 +65,75 @@ pub fn curve(region: Region, points: [Point], distances: [F64]) -> List<F64> {
   values
 }
 
+// Each pair counts the product of its two points' masses. All of the sums are exact, so the order
+// of the points changes no digit, and patterns with every pair in reach and clear of the border
+// tie. Whole parts wouldn't do here, since one pair may count far less than 2^-40 of another.
+fn curve_on_map(
+  region: Region,
+  map: DensityMap,
+  grid: NeighborGrid,
+  distances: [F64],
+) -> List<F64> {
+  claim result.size == distances.size
+
+  reach = distances[distances.size - 1]
+  masses = masses_of(grid, map)
+  var added = List.filled(distances.size, ExactSum.new())
+  for own_cell, centers in grid.cells {
+    for own_index, center in centers {
+      mass = masses[own_cell][own_index]
+      border = border_near(region, center, reach)
+      grid.each_neighbor(center, reach, (distance, cell, index) => {
+        if cell == own_cell and index == own_index { return }
+        step = distances.partition_point(limit => limit < distance)
+        correction = F64(weight_of(border.share_inside(distance))) / parts_per_neighbor
+        added[step].add_product(correction * mass, masses[cell][index])
+      })
+    }
+  }
+
+  pairs = sum_over_pairs(masses.flatten())
+  var values = List<F64>(), total = ExactSum.new()
+  for sum in added {
+    total.merge(sum)
+    values.push(total.value() / pairs * region.area)
+  }
+
+  values
+}
+
+// Returns 1 over each point's weight, laid out like the grid's cells. Their unit cancels out of K,
+// and is chosen to make the second greatest 1, so that the pairs that matter can't underflow.
+fn masses_of(grid: NeighborGrid, map: DensityMap) -> List<List<F64>> {
+  weights = grid.cells.map(cell => cell.map(point => map.weight_at(point)))
+  unit = weights.flatten().sorted_by(weight => weight)[1]
+  weights.map(cell => cell.map(weight => min(unit / weight, greatest_mass)))
+}
+
+// Adds up the product of each ordered pair. That's the square of the sum, less each one's own
+// square.
+fn sum_over_pairs(masses: [F64]) -> F64 {
+  var rest = ExactSum.new(), total = ExactSum.new()
+  for mass in masses {
+    rest.add(mass)
+    total.add_product(-mass, mass)
+  }
+
+  // The sum may have more digits than one number holds, so it's taken apart into several.
+  var terms = List<F64>()
+  while rest.value() != 0.0 {
+    term = rest.value()
+    terms.push(term)
+    rest.add(-term)
+  }
+
+  for a in terms {
+    for b in terms { total.add_product(a, b) }
+  }
+
+  total.value()
+}
+
 // Returns a neighbor's weight to the nearest part, given the share of its circle that's inside.
 fn weight_of(share: F64) -> Int {
   parts = parts_per_neighbor / max(share, least_share)
@@ -68,10 +149,14 @@ pub fn default_distances(region: Region, count: Size) -> List<F64> {
   List.filled_by(default_steps, step => reach * F64(step + 1) / F64(default_steps))
 }
 
-pub fn check_pattern(region: Region, points: [Point]) fails Problem {
+pub fn check_pattern(region: Region, points: [Point], map: DensityMap?) fails Problem {
   if points.size < 2 { fail :too_few_points }
   if points.find_where(point => not region.contains(point)) is some(index) {
     fail :point_outside(index)
+  }
+
+  if points.find_where(point => not has_weight(map, point)) is some(index) {
+    fail :point_on_zero_weight(index)
   }
 }
 

@@ -1,4 +1,4 @@
-import random
+import random { Rng }
 import ../ground/ground { Ground }
 import ../models/chance
 import ../tests/samples { at, averages, plot, pond, regions, square }
@@ -105,4 +105,91 @@ test "the default distances go in even steps to a quarter of the region's width"
   tall = Region.rectangle(0.0, 0.0, 200.0, 900.0)
   frame = Region.polygon(square(0, 250), [square(50, 200)])
   expect default_distances(each(wide, tall, frame), 100) == List.filled_by(50, i => F64(i + 1))
+}
+
+fn plain_k_on(map: DensityMap, region: Region, points: [Point], limit: F64) -> F64 {
+  var within = 0.0, all = 0.0
+  for i, a in points {
+    for j, b in points {
+      if i == j { continue }
+      count = 1.0 / (map.weight_at(a) * map.weight_at(b))
+      all += count
+      distance = (a.x - b.x).hypot(a.y - b.y)
+      if distance <= limit {
+        within += count / max(0.01, border_near(region, a, 100.0).share_inside(distance))
+      }
+    }
+  }
+
+  region.area * within / all
+}
+
+// Its weights may be alike, or up to 100 powers of ten apart.
+fn random_map(edit rng: Rng) -> DensityMap {
+  powers = [1.0, 10.0, 100.0][rng.below(3)]
+  rows = List.filled_by(4, _ => List.filled_by(3, _ => F64(10).pow(powers * (rng.float() - 0.5))))
+  DensityMap.new(plot().bounds, rows)
+}
+
+test "on a map, it agrees with adding up every pair, however little they count" (seed: Int) {
+  var rng = random.new(seed)
+  (region, map, count) = (regions()[rng.below(3)], random_map(edit rng), rng.between(2, 30))
+  points = chance.scatter(Ground.new(region), count, edit rng)
+  reach = 0.1 + 4.0 * rng.float()
+  distances = [reach / 3.0, reach / 2.0, reach]
+  for i, k in curve(region, points, distances, map) {
+    expect k.is_near(plain_k_on(map, region, points, distances[i]), 1e-11 * k)
+  }
+}
+
+test "on a map, neither the order of the points nor the other distances change a digit" (
+  seed: Int,
+) {
+  var rng = random.new(seed)
+  (region, map) = (regions()[rng.below(3)], random_map(edit rng))
+  var points = chance.scatter(Ground.new(region), 40, edit rng)
+  distances = [0.0, 0.5, 1.0, 2.0, 4.0]
+  before = curve(region, points, distances, map)
+  rng.shuffle(edit points)
+  expect curve(region, points, distances, map) == before
+  expect distances.map(one => curve(region, points, [one], map)[0]) == before
+}
+
+test "equal weights give the plain K" (seed: Int) {
+  var rng = random.new(seed)
+  weight = [0.3, 5e-324, 1e308][rng.below(3)]
+  (region, map) = (regions()[rng.below(3)], DensityMap.new(plot().bounds, [[weight, weight]]))
+  points = chance.scatter(Ground.new(region), 30, edit rng) + [at(0.0, 5.0), at(0.0, 5.0)]
+  distances = [0.0, 0.5, 2.0, 20.0]
+  expect curve(region, points, distances, map) == curve(region, points, distances)
+}
+
+test "with every pair in reach and clear of the border, K is just the area on any map" (seed: Int) {
+  var rng = random.new(seed)
+  (map, count) = (random_map(edit rng), rng.between(2, 30))
+  points = chance.scatter(Ground.new(Region.rectangle(3.0, 4.5, 4.0, 5.5)), count, edit rng)
+  expect curve(plot(), points, [2.0], map) == [100.0]
+}
+
+test "the least weight and the greatest give a finite K together" {
+  map = DensityMap.new(plot().bounds, [[5e-324, 1e308]])
+  points = [at(4.0, 5.0), at(5.0, 5.0), at(6.0, 5.0)]
+  expect curve(plot(), points, [1.0, 2.0], map) == [50.0, 100.0]
+  expect curve(plot(), points + [at(4.0, 3.0)], [1.0, 2.0], map) == [0.0, 100.0]
+}
+
+test "for chance on a map with no weight of 0, K is about the area of a circle" {
+  var rng = random.new(1)
+  (region, map) = (regions()[each(0..3)], DensityMap.new(plot().bounds, [[1.0, 4.0], [2.0, 0.5]]))
+  ground = Ground.new(region, map)
+  values =
+    List.filled_by(200, _ => curve(region, chance.scatter(ground, 100, edit rng), [1.0], map)[0])
+  expect averages(values, pi)
+}
+
+test "cells of weight 0 aren't border, so they raise K" {
+  var rng = random.new(1)
+  (region, map) = (plot(), DensityMap.new(plot().bounds, [[0.0, 1.0]]))
+  points = chance.scatter(Ground.new(region, map), 2000, edit rng)
+  expect curve(region, points, [0.1], map)[0].is_near(2.0 * pi * 0.01, 0.005)
 }

@@ -31,14 +31,25 @@ pub fn NeighborGrid.cell_bounds(self, cell: Int) -> Bounds {
 
 // Calls `visit` with the distance to each point that's no more than `reach` from `center`.
 pub inline fn NeighborGrid.each_distance(self, center: Point, reach: F64, visit: fn(F64)) {
+  @each_neighbor(center, reach, (distance, _, _) => visit(distance))
+}
+
+// The same, with each point's cell and its index there.
+pub inline fn NeighborGrid.each_neighbor(
+  self,
+  center: Point,
+  reach: F64,
+  visit: fn(F64, Int, Int),
+) {
   // A distance can round down to `reach`, so the search goes a little further.
   padded = reach * (1.0 + 4.0 * F64.epsilon())
   (first, last) = (@across.part_of(center.x - padded), @across.part_of(center.x + padded))
   for row in @up.part_of(center.y - padded)..=@up.part_of(center.y + padded) {
     for column in first..=last {
-      for point in @cells[row * @across.count + column] {
+      cell = row * @across.count + column
+      for index, point in @cells[cell] {
         distance = center.distance_to(point)
-        if distance <= reach { visit(distance) }
+        if distance <= reach { visit(distance, cell, index) }
       }
     }
   }

@@ -84,11 +84,28 @@ test "a weight of 2 everywhere is the same as twice the activity" {
   expect averages(extra, 0.0)
 }
 
+test "K on a map counts each pair by its weights, in any unit" {
+  (points, distances) = (ring([(47, 50), (50, 50), (50, 54)]), [2.0, 3.0, 4.0, 5.0])
+  on_map = pointpatterns.ripley_k(field(), points, distances, halves(1.0, 4.0))
+  expect on_map.map(k => k.round_to(2)) == [0.0, 4444.44, 5555.56, 10_000.0]
+  expect pointpatterns.ripley_k(field(), points, distances, halves(10.0, 40.0)) == on_map
+  expect pointpatterns.ripley_k(field(), points, distances).map(k => k.round_to(2))
+    == [0.0, 3333.33, 6666.67, 10_000.0]
+}
+
+test "an observed point on weight 0 is refused" {
+  (points, map) = (ring([(60, 10), (10, 10), (70, 70)]), halves(0.0, 2.0))
+  expect pointpatterns.ripley_k(field(), points, [1.0], map) fails :point_on_zero_weight(1)
+}
+
 fn check_refused(region: Region, map: DensityMap, problem: Problem) {
   expect pointpatterns.draw_independent(region, 0.01, 1, map) fails problem
   expect pointpatterns.draw_exactly_on_map(region, 0, 1, map) fails problem
   expect pointpatterns.draw_clustered(region, groves, 1, map) fails problem
   expect pointpatterns.draw_spaced(region, shade, 1, map: map) fails problem
+
+  pair = ring([(50, 10), (50, 12)])
+  expect pointpatterns.ripley_k(region, pair, [1.0], map) fails problem
 }
 
 test "a map is refused if it gives no area of the region a weight" {
