@@ -12,7 +12,7 @@ import ./geometry/point
 import ./geometry/region
 import ./ground/density_map
 import ./ground/grid
-import ./ground/ground { Ground, check_map, has_weight }
+import ./ground/ground { Ground, check_map, has_weight, is_usable_map }
 import ./models/chance
 import ./models/clusters
 import ./models/spacing
@@ -186,11 +186,13 @@ pub data TestOptions {
 }
 
 // Tests a pattern against chance, which is as many points scattered independently over the region.
+// With a map they fall in proportion to its weight, and every curve is K on that map.
 pub fn test_pattern(
   region: Region,
   points: [Point],
   seed: Int,
   options: TestOptions = TestOptions {},
+  map: DensityMap? = none,
 ) -> Report fails Problem uses nothing {
   spec tested_at = options.distances else default_distances(region, points.size)
 
@@ -198,37 +200,38 @@ pub fn test_pattern(
   claim if succeeds {
     verdict.is_ranked(
       result,
-      ripley.curve(region, points, tested_at),
-      chance_curves(region, points.size, tested_at, seed, options.simulations),
+      ripley.curve(region, points, tested_at, map),
+      chance_curves(region, points.size, tested_at, seed, options.simulations, map),
       options.level,
       options.side,
     )
   }
 
   // Every simulation whose K equals the pattern's counts against significance.
-  claim if succeeds and ripley.curve(region, points, tested_at) returns own {
+  claim if succeeds and ripley.curve(region, points, tested_at, map) returns own {
     result.rank
-      >= 1 + chance_curves(region, points.size, tested_at, seed, options.simulations)
+      >= 1 + chance_curves(region, points.size, tested_at, seed, options.simulations, map)
         .count(curve => identical(curve, own))
   }
 
   claim if succeeds { result.simulations == options.simulations }
   claim if succeeds {
-    verdict.is_explained(result, tested_at, ripley.curve(region, points, tested_at))
+    verdict.is_explained(result, tested_at, ripley.curve(region, points, tested_at, map))
   }
 
   // Bad input gets no verdict, and good input gets one unless a value of K isn't finite.
   spec is_good = verdict.is_usable_level(options.level, options.simulations)
     and ripley.are_usable_distances(tested_at)
     and points.size >= 2
-    and every point in points { region.contains(point) }
+    and is_usable_map(region, map)
+    and every point in points { region.contains(point) and has_weight(map, point) }
 
   claim if is_good { succeeds or fails :not_finite(_) } else { fails }
 
   verdict.check_level(options.level, options.simulations)
   distances = options.distances else default_distances(region, points.size)
-  observed = ripley_k(region, points, distances)
-  simulated = chance_curves(region, points.size, distances, seed, options.simulations)
+  observed = ripley_k(region, points, distances, map)
+  simulated = chance_curves(region, points.size, distances, seed, options.simulations, map)
   compare_curves(distances, observed, simulated, options.level, options.side)
 }
 

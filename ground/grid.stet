@@ -31,7 +31,16 @@ pub fn part_in_cell(box: Bounds, grid: Grid, cell: Cell) -> Bounds {
   Bounds { left, bottom, right, top }
 }
 
+pub spec fn covers(grid: Grid, box: Bounds) -> Bool {
+  grid.bounds.left <= box.left
+    and grid.bounds.bottom <= box.bottom
+    and grid.bounds.right >= box.right
+    and grid.bounds.top >= box.top
+}
+
 pub fn check_cover(grid: Grid, box: Bounds) fails Problem {
+  claim succeeds == covers(grid, box)
+
   Bounds { left, bottom, right, top } = grid.bounds
   if not (left <= box.left and bottom <= box.bottom and box.right <= right and box.top <= top) {
     fail :grid_too_small

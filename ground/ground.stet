@@ -5,7 +5,7 @@ import ../geometry/point { Point }
 import ../geometry/region { Region, pieces_in }
 import ../problem { Problem }
 import ./density_map { DensityMap, plots_in }
-import ./grid { check_cover }
+import ./grid { check_cover, covers }
 import ./mosaic { Mosaic, Tile }
 
 pub type Ground {
@@ -26,15 +26,25 @@ pub fn Ground.new(region: Region, map: DensityMap? = none) -> Ground {
   Ground { region, map: given, mosaic: Mosaic.new(tiles) }
 }
 
-pub fn check_map(region: Region, map: DensityMap?) fails Problem {
-  some(given) = map else return
-  check_cover(given.grid, region.bounds)
-  if plots_in(given, region.bounds).all(plot => pieces_in(region, plot.bounds).is_empty()) {
-    fail :no_weight
-  }
+pub spec fn is_usable_map(region: Region, map: DensityMap?) -> Bool {
+  some(given) = map else return true
+  covers(given.grid, region.bounds) and weighs_some_area(given, region)
 }
 
-pub fn has_weight(map: DensityMap?, point: Point) -> Bool {
+pub fn check_map(region: Region, map: DensityMap?) fails Problem {
+  claim succeeds == is_usable_map(region, map)
+
+  some(given) = map else return
+  check_cover(given.grid, region.bounds)
+  if not weighs_some_area(given, region) { fail :no_weight }
+}
+
+fn weighs_some_area(map: DensityMap, region: Region) -> Bool {
+  plots_in(map, region.bounds).any(plot => not pieces_in(region, plot.bounds).is_empty())
+}
+
+// `read` keeps a map that's only borrowed from being copied for each point.
+pub fn has_weight(map: read DensityMap?, point: Point) -> Bool {
   if map is some(given) { given.weight_at(point) > 0.0 } else { true }
 }
 

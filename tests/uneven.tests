@@ -1,7 +1,7 @@
 // A user's calls on ground where the density varies.
 
-import pointpatterns { Clusters, DensityMap, Effort, Problem, Region, Spacing }
-import ./samples { at, averages, ring }
+import pointpatterns { Clusters, DensityMap, Effort, Problem, Region, Side, Spacing, TestOptions }
+import ./samples { at, averages, park, patchwork, ring }
 
 fn field() -> Region { Region.rectangle(0.0, 0.0, 100.0, 100.0) }
 fn left_half() -> Region { Region.rectangle(0.0, 0.0, 50.0, 100.0) }
@@ -96,6 +96,64 @@ test "K on a map counts each pair by its weights, in any unit" {
 test "an observed point on weight 0 is refused" {
   (points, map) = (ring([(60, 10), (10, 10), (70, 70)]), halves(0.0, 2.0))
   expect pointpatterns.ripley_k(field(), points, [1.0], map) fails :point_on_zero_weight(1)
+  expect pointpatterns.test_pattern(field(), points, 1, map: map) fails :point_on_zero_weight(1)
+}
+
+// These keep the tests quick.
+const brief = TestOptions { simulations: 19, distances: [1.0, 2.0, 4.0, 6.0, 8.0] }
+
+test "chance on a map is significant about 5 times in 100, and nearly always without the map" {
+  set_time_limit(120s)
+  map = halves(1.0, 4.0)
+  patterns = List.filled_by(200, seed => pointpatterns.draw_exactly_on_map(field(), 300, seed, map))
+  alarms = List.filled_by(200, seed => {
+    F64(Int(pointpatterns.test_pattern(field(), patterns[seed], seed, brief, map).is_significant))
+  })
+
+  expect averages(alarms, 0.05)
+
+  options = TestOptions { ..brief, side: :clumped }
+  expect patterns[..20].count(
+    p => pointpatterns.test_pattern(field(), p, 1, options).is_significant
+  ) >= 19
+}
+
+test "chance on a map with gaps is called significant as often as the level says" {
+  (region, map) = (park(), patchwork())
+  options = TestOptions { simulations: 19, level: 0.1, side: each(Side.all) }
+  alarms = List.filled_by(400, seed => {
+    points = pointpatterns.draw_exactly_on_map(region, 20, seed, map)
+    F64(Int(pointpatterns.test_pattern(region, points, seed, options, map).is_significant))
+  })
+
+  expect averages(alarms, 0.1)
+}
+
+test "clumps and spacing still stand out against their map" {
+  (map, options) = (halves(0.5, 2.0), TestOptions { ..brief, simulations: 99 })
+  clumps = pointpatterns.draw_clustered(field(), groves, 1, map).points()
+  report = pointpatterns.test_pattern(field(), clumps, 1, options, map)
+  expect report.scales[0].departure == :clumped
+  expect report.steps.map(step => step.observed)
+    == pointpatterns.ripley_k(field(), clumps, [1.0, 2.0, 4.0, 6.0, 8.0], map)
+  expect report == pointpatterns.test_pattern(field(), clumps, 1, options, map)
+  expect report != pointpatterns.test_pattern(field(), clumps, 2, options, map)
+
+  spaced = pointpatterns.draw_spaced(field(), shade, 1, map: map)
+  expect pointpatterns.test_pattern(field(), spaced, 1, options, map).scales[0].departure == :spaced
+}
+
+test "where every pair is in reach, the simulations tie however their points are shared out" {
+  weights = [0.3, 0.7, 1.1, 1.3]
+  map = map_by(100, (column, row) => if row == 50 {
+    weights.get(column - 50) else 0.0
+  } else {
+    0.0
+  })
+
+  points = ring([(50, 50), (50, 50), (50, 50), (50, 50), (51, 50), (52, 50)])
+  options = TestOptions { simulations: 99, distances: [10.0], side: each(Side.all) }
+  expect pointpatterns.test_pattern(field(), points, 1, options, map).p_value == 1.0
 }
 
 fn check_refused(region: Region, map: DensityMap, problem: Problem) {
@@ -106,6 +164,7 @@ fn check_refused(region: Region, map: DensityMap, problem: Problem) {
 
   pair = ring([(50, 10), (50, 12)])
   expect pointpatterns.ripley_k(region, pair, [1.0], map) fails problem
+  expect pointpatterns.test_pattern(region, pair, 1, map: map) fails problem
 }
 
 test "a map is refused if it gives no area of the region a weight" {
