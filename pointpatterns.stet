@@ -6,12 +6,12 @@ pub module
 import random
 import ./analysis/ranking
 import ./analysis/ripley
-import ./analysis/simulation { chance_curves }
+import ./analysis/simulation { chance_curves, curves_within_cells }
 import ./analysis/verdict
 import ./geometry/point
 import ./geometry/region
 import ./ground/density_map
-import ./ground/grid
+import ./ground/grid as cells
 import ./ground/ground { Ground, check_map, has_weight, is_usable_map }
 import ./models/chance
 import ./models/clusters
@@ -21,8 +21,8 @@ import ./problem
 pub type Point = point.Point
 pub type Bounds = point.Bounds
 pub type Region = region.Region
-pub type Grid = grid.Grid
-pub type Cell = grid.Cell
+pub type Grid = cells.Grid
+pub type Cell = cells.Cell
 pub type DensityMap = density_map.DensityMap
 pub type Clusters = clusters.Clusters
 pub type Spread = clusters.Spread
@@ -232,6 +232,54 @@ pub fn test_pattern(
   distances = options.distances else default_distances(region, points.size)
   observed = ripley_k(region, points, distances, map)
   simulated = chance_curves(region, points.size, distances, seed, options.simulations, map)
+  compare_curves(distances, observed, simulated, options.level, options.side)
+}
+
+// Tests a pattern on uneven ground for which there's no map. Each simulation has as many points in
+// each cell as the pattern, scattered evenly there. So clumps larger than a cell count as ground.
+pub fn test_within_cells(
+  region: Region,
+  points: [Point],
+  grid: Grid,
+  seed: Int,
+  options: TestOptions = TestOptions {},
+) -> Report fails Problem uses nothing {
+  spec tested_at = options.distances else default_distances(region, points.size)
+
+  claim if succeeds {
+    verdict.is_ranked(
+      result,
+      ripley.curve(region, points, tested_at),
+      curves_within_cells(region, grid, points, tested_at, seed, options.simulations),
+      options.level,
+      options.side,
+    )
+  }
+
+  claim if succeeds and ripley.curve(region, points, tested_at) returns own {
+    result.rank
+      >= 1 + curves_within_cells(region, grid, points, tested_at, seed, options.simulations)
+        .count(curve => identical(curve, own))
+  }
+
+  claim if succeeds { result.simulations == options.simulations }
+  claim if succeeds {
+    verdict.is_explained(result, tested_at, ripley.curve(region, points, tested_at))
+  }
+
+  spec is_good = verdict.is_usable_level(options.level, options.simulations)
+    and ripley.are_usable_distances(tested_at)
+    and points.size >= 2
+    and cells.covers(grid, region.bounds)
+    and every point in points { region.contains(point) }
+
+  claim if is_good { succeeds or fails :not_finite(_) } else { fails }
+
+  verdict.check_level(options.level, options.simulations)
+  cells.check_cover(grid, region.bounds)
+  distances = options.distances else default_distances(region, points.size)
+  observed = ripley_k(region, points, distances)
+  simulated = curves_within_cells(region, grid, points, distances, seed, options.simulations)
   compare_curves(distances, observed, simulated, options.level, options.side)
 }
 
