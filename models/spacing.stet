@@ -55,6 +55,8 @@ pub fn draw(
     panic("the chain let two points come closer than the minimum distance")
   }
 
+  if not points.all(point => has_weight(map, point)) { panic("the chain put a point on weight 0") }
+
   points
 }
 
