@@ -42,8 +42,9 @@ pub fn StraightBorder.new(edges: [Edge], center: Point, reach: F64) -> StraightB
 }
 
 // Returns the share of a circle's rim that's in the region. It's exactly 1 for a circle that
-// doesn't cross the border, so that equal counts of neighbors tie exactly.
-pub fn Border.share_inside(self, radius: F64) -> F64 {
+// doesn't cross the border, so that equal counts of neighbors tie exactly. K is about 8% slower
+// if this isn't inline.
+pub inline fn Border.share_inside(self, radius: F64) -> F64 {
   match self {
     :round(border) => border.share_inside(radius)
     :straight(border) => border.share_inside(radius)
@@ -60,7 +61,7 @@ fn RoundBorder.share_inside(self, radius: F64) -> F64 {
 
 // A ray to the rim leaves or enters the region at each wall that it meets. So the part of a wall
 // that's within the circle takes away the angle that it spans, or gives it back.
-fn StraightBorder.share_inside(self, radius: F64) -> F64 {
+inline fn StraightBorder.share_inside(self, radius: F64) -> F64 {
   if radius <= (@walls.first()?.nearest else F64.infinity()) { return 1.0 }
   var angle = @inside_angle
   for wall in @walls {
