@@ -8,6 +8,15 @@ pub type DensityMap { pub readonly grid: Grid, weights: List<List<F64>> }
 
 // The bottom row comes first, and each row goes from left to right.
 pub fn DensityMap.new(bounds: Bounds, rows: [List<F64>]) -> DensityMap fails Problem {
+  // Each place has the weight that was given for its cell, and that's a number from 0 up.
+  claim if succeeds {
+    every point: Point {
+      cell = result.grid.cell_of(point)
+      weight = rows[cell.row][cell.column]
+      identical(result.weight_at(point), weight) and weight.is_finite() and weight >= 0.0
+    }
+  }
+
   columns = rows.first()?.size else 0
   if rows.find_where(row => row.size != columns) is some(row) { fail :ragged_row(row) }
   grid = Grid.new(bounds, columns, rows.size)

@@ -45,6 +45,8 @@ fn weighs_some_area(map: DensityMap, region: Region) -> Bool {
 
 // `read` keeps a map that's only borrowed from being copied for each point.
 pub fn has_weight(map: read DensityMap?, point: Point) -> Bool {
+  claim if map is some(given) and given.weight_at(point) == 0.0 { not result }
+
   if map is some(given) { given.weight_at(point) > 0.0 } else { true }
 }
 

@@ -1,7 +1,7 @@
 // A user's calls on ground where the density varies.
 
 import pointpatterns {
-  Clusters, DensityMap, Effort, Grid, Point, Problem, Region, Side, Spacing, TestOptions,
+  Bounds, Clusters, DensityMap, Effort, Grid, Point, Problem, Region, Side, Spacing, TestOptions,
 }
 import random
 import ./samples { at, averages, park, patchwork, regions, ring }
@@ -240,4 +240,45 @@ test "a map is refused if it gives no area of the region a weight" {
 test "a map is refused if it doesn't cover the region, or has a negative weight" {
   check_refused(Region.rectangle(0.0, 0.0, 101.0, 100.0), halves(1.0, 4.0), :grid_too_small)
   expect halves(1.0, -1.0) fails :negative(_)
+}
+
+// Here cells often only touch the region, or rounding leaves them a sliver of it.
+test "any map is refused, or else can be drawn on and tested against" (seed: Int) {
+  var rng = random.new(seed)
+  (origin, step) = ([0.0, 100.0, 6e6][rng.below(3)], [1.0, 0.1, 1e-3][rng.below(3)])
+  corners = List.filled_by(rng.between(3, 6), _ => {
+    at(origin + step * F64(rng.below(11)), origin + step * F64(rng.below(11)))
+  })
+
+  (a, b) = (corners[0], corners[1])
+  region = match rng.below(3) {
+    0 => Region.rectangle(min(a.x, b.x), min(a.y, b.y), max(a.x, b.x), max(a.y, b.y))
+    1 => Region.disc(at(origin + 5.0 * step, origin + 5.0 * step), 5.0 * step)
+    else => Region.polygon(corners)
+  } catch :no_area | :tangled_polygon {
+    return
+  }
+
+  var rows = List.filled(12, List.filled(12, 0.0))
+  for _ in 0..6 {
+    (column, row) = (rng.below(12), rng.below(12))
+    rows[row][column] = F64(10).powi(rng.between(-300, 300))
+  }
+
+  (low, high) = (origin - step, origin + 11.0 * step)
+  map = DensityMap.new(Bounds { left: low, bottom: low, right: high, top: high }, rows)
+  options = TestOptions { simulations: 3, level: 0.5 }
+  on_border = corners.filter(corner => region.contains(corner))
+  if on_border.size >= 2 {
+    expect pointpatterns.test_within_cells(region, on_border, map.grid, seed, options) succeeds
+  }
+
+  points = pointpatterns.draw_exactly_on_map(region, 8, seed, map) catch :no_weight {
+    expect pointpatterns.draw_exactly(region, 200, seed).all(point => map.weight_at(point) == 0.0)
+    return
+  }
+
+  expect points.all(point => region.contains(point) and map.weight_at(point) > 0.0)
+  expect points[0].distance_to(points[1]) > 1e-6 * step
+  expect pointpatterns.test_pattern(region, points, seed, options, map) succeeds
 }
