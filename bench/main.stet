@@ -1,7 +1,7 @@
 // Times each call on a large input.
 
 import math { tau }
-import pointpatterns { Clusters, Point, Region, Spacing }
+import pointpatterns { Clusters, DensityMap, Grid, Point, Region, Spacing }
 
 fn main() {
   field = Region.rectangle(0.0, 0.0, 1000.0, 1000.0)
@@ -22,6 +22,36 @@ fn main() {
   time("test in a square", () => run_test(field, 1000))
   time("test in a square", () => run_test(field, 10_000))
   time("test on an island with 1,000 corners", () => run_test(island(1000), 1000))
+
+  slope = map_of(field, (column, _) => 0.5 + F64(column) / 1000.0)
+  time("independent on a map", () => pointpatterns.draw_independent(field, 1.0, 1, slope).size)
+  time("spaced on a map", () => pointpatterns.draw_spaced(field, shade, 1, map: slope).size)
+  time("test against a map", () => run_test_on(slope, field))
+
+  // This is the slowest kind of map, since every pair is in reach and needs a border correction.
+  peaks = map_of(field, (column, row) => if column == row and row % 20 == 0 and row < 60 {
+    1e9
+  } else {
+    1.0
+  })
+
+  time("test against a map with its weight in a corner", () => run_test_on(peaks, field))
+  time("test within cells", () => {
+    _ = pointpatterns.test_within_cells(field, million[..1000], Grid.new(field.bounds, 5, 5), 1)
+    1000
+  })
+}
+
+// Makes a map of a million cells.
+fn map_of(region: Region, weight: fn(Int, Int) -> F64) -> DensityMap {
+  rows = List.filled_by(1000, row => List.filled_by(1000, column => weight(column, row)))
+  DensityMap.new(region.bounds, rows)
+}
+
+fn run_test_on(map: DensityMap, region: Region) -> Int {
+  points = pointpatterns.draw_exactly_on_map(region, 1000, 1, map)
+  _ = pointpatterns.test_pattern(region, points, 1, map: map)
+  points.size
 }
 
 fn run_test(region: Region, count: Size) -> Int {
