@@ -50,6 +50,8 @@ These hold with a map or a grid too.
   where that makes it too low.
 - K is the same to the last digit for any order of the points, and whatever other distances are asked
   for. To that end, each neighbor's weight is rounded to the nearest 2^-40.
+- On a map, K is the same to the last digit in the same way, and the weights may be of any size. A
+  pair that counts under 1e-150 of the greatest may be counted as up to that much.
 - K and the test need at least two points. Points in the same place are allowed.
 - The default distances are 50 even steps up to a quarter of the region's width, which is the least
   of its bounds' two sides and the root of its area. They stop sooner where a point would have 1,000
@@ -59,5 +61,7 @@ These hold with a map or a grid too.
   extreme rank, since ties can leave it only touching the envelope.
 - `parents` leaves out those with no offspring in the region.
 - A model is refused if it calls for over 2^48 points, and a test if it calls for 2^48 simulations
-  or more. Below that, time and memory are the only limits.
+  or more. So are clusters if `mean_offspring` times the region's greatest weight is over 2^48, and a
+  grid with 2^48 columns or rows, or whose coordinates times their number would overflow. Below that,
+  time and memory are the only limits.
 - A spaced pattern is simulated over the region's whole bounding box, so that's what sets its cost.

@@ -85,6 +85,7 @@ looking at many distances doesn't add false alarms. `TestOptions` sets the `simu
 - Looking both ways doubles the simulations that you need. At a single distance, use at least 39 for
   a level of 0.05.
 - A trend in density counts as clumping, and so can coordinates that were rounded until they coincide.
+  To allow for a trend, see [Uneven ground](#uneven-ground).
 - To test against another model, or with another curve, pass the curves to `compare_curves`. Values
   only tie if they're equal to the last digit, so a curve of your own mustn't depend on the order of
   the points.
@@ -100,8 +101,50 @@ report = pointpatterns.compare_curves(distances, observed, simulated)
 
 Bad input, such as a point outside the region, fails with a `Problem` that says what's wrong.
 
+## Uneven ground
+A `Grid` is an upright rectangle cut into equal columns and equal rows. A `DensityMap` is a grid with
+a weight for each cell, given as rows, **bottom row first**. Either has to cover the region's bounds.
+A point on a line between cells belongs to the cell to its right, or above. On or beyond the grid's
+sides, the nearest cell holds. `grid.cell_of(point)` and `map.weight_at(point)` look a point up.
+```stet
+soil = DensityMap.new(plot.bounds, [[1.0, 4.0], [0.0, 2.0]])
+trees = pointpatterns.draw_independent(plot, 0.03, seed: 1, map: soil)
+
+against_map = pointpatterns.test_pattern(plot, trees, seed: 1, map: soil)
+without_map = pointpatterns.test_within_cells(plot, trees, Grid.new(plot.bounds, 4, 2), seed: 1)
+```
+
+| Call | With `map:` |
+|-|-|
+| `draw_independent` | The density at each place is multiplied by the weight there |
+| `draw_exactly_on_map(region, count, seed, map)` | That many points fall in proportion to the weight |
+| `draw_clustered` | The density of offspring is multiplied by the weight where they land. Parents stay even, and may stand on weight 0 |
+| `draw_spaced` | The activity at each place is multiplied by the weight there, beyond the border too |
+| `ripley_k` | Each ordered pair counts 1 over the product of its two weights. K is the region's area, times the border-corrected counts within the distance, over the plain counts of all pairs. Equal weights give the plain K |
+| `test_pattern` | Each simulation has as many points, independent and in proportion to the weight. Every curve is K on the map |
+
+A map is refused if its rows are ragged, if a weight is negative or not finite, or if it gives no area
+of the region a weight above 0. An observed point on weight 0 is refused too.
+
+- **Cells of weight 0 aren't border,** so they move K away from π r². If half of the region has
+  weight 0, K at short distances is about twice that. A test stays fair, since its simulations have
+  the same gaps.
+- **A map that was estimated from the same points doesn't give a fair test.** It has soaked up some
+  of their clumping, and the simulations get no such fit. Use a map from other data, or a grid.
+- A weight that packs spaced points tightly needs more sweeps, as a high activity does. So do small
+  spots of very great weight that are within reach of each other, since the first to get a point
+  holds on to it.
+
+If you only know that the ground varies, use `test_within_cells(region, points, grid, seed)`. Each
+simulation has exactly as many points in each cell as you observed, scattered evenly over that cell's
+part of the region. A point whose cell has no area in the region stays where it is. The curves are the
+plain K, and the options and the report are those of `test_pattern`.
+
+- **Clumps larger than a cell count as ground,** and a trend within a cell counts as clumping. So
+  choose cells that are larger than the clumps you're looking for, and choose them before you look.
+
 ## Speed
-bench/main.stet gave these times on four cores. Only `test_pattern` uses more than one.
+bench/main.stet gave these times on four cores. Only the two tests use more than one.
 
 | Job | Time |
 |-|-|
@@ -115,33 +158,50 @@ A test in a polygon takes time in proportion to its corners, so simplify a detai
 With 100,000 corners, 1,000 points take about a quarter of an hour. K is also slower if the points
 crowd into a tiny part of the region.
 
+These times are for a map of a million cells in a square, on a machine about half as fast.
+
+| Job | Time |
+|-|-|
+| Draw a million independent points | 1.5 s |
+| Draw 76,000 spaced points | 21 s |
+| Test 1,000 points | 5 s |
+| Test 1,000 points, with nearly all of the weight in three cells | 12 s, or 32 s if they're in a corner |
+| Test 1,000 points within cells, with no map | 2.5 s |
+
+Each cluster can cost as much to draw as one that has `mean_offspring` times the region's greatest
+weight. With 10 offspring and one cell of weight 1,000,000 among cells of weight 1, 330 points took
+48 s. Spaced points, like K, are slower if many thousands crowd into a tiny part of the region.
+
 ## How far it's checked
 **Proved,** for every call that returns:
 
 | What's proved | Where the proof stops, and tests take over |
 |-|-|
 | Every drawn point is inside its region. In a rectangle it's between the four sides, and in a disc within the radius. In a polygon it's in or on the outline, and not within the holes, going by how many edges a ray from it crosses | The formula for where an edge meets the ray. That tangled outlines and overlapping holes are refused, without which counting edges would mislead |
-| `draw_exactly` returns as many points as were asked for | How many the other models return |
+| No independent or clustered point is where the map's weight is 0, and the weight at a point is the one that was given for its cell | Which cell a point is in |
+| `draw_exactly` and `draw_exactly_on_map` return as many points as were asked for | How many the other models return |
 | Each clustered point is one draw of the spread away from the parent that it names, and each parent is named | How far such a draw goes, even that it stays within a `:disc`'s radius. That the parent isn't another one within reach |
 | `draw_spaced` starts its chain with the sweeps that were asked for, and with the whole margin on all four sides | What the chain does, and that the default effort is enough |
-| In `test_pattern` and `compare_curves`, the rank is exactly the number of curves that are at least as extreme as the observed one, counting itself and every tie. The p-value and `is_significant` follow from it | That patterns which should tie get the same K, as the same points do in another order, or mirrored |
-| `test_pattern` ranks the pattern's K among those of all its simulations. Each has as many points, in the same region, measured in the same way | K itself, and its correction |
-| If any curves take turns as the observed one, the share that's called significant is at most the level | That simulations are independent and evenly spread, which makes that share the chance of a false alarm |
+| In both tests and in `compare_curves`, the rank is exactly the number of curves that are at least as extreme as the observed one, counting itself and every tie. The p-value and `is_significant` follow from it | That patterns which should tie get the same K, as the same points do in another order, or mirrored |
+| `test_pattern` ranks the pattern's K among those of all its simulations. Each has as many points, in the same region and on no weight of 0, measured in the same way | K itself, its correction, and how it counts weights |
+| `test_within_cells` ranks the pattern's K among those of all its simulations. Each has as many points in each cell, in the same region, measured in the same way | That a point moves exactly when its cell has some area in the region |
+| If any curves take turns as the observed one, the share that's called significant is at most the level | That simulations are independent, and spread evenly or as the map says, which makes that share the chance of a false alarm |
 | A report shows the curve that was ranked, and has scales exactly when it's significant | Where the scales lie and which way they point, and the envelope |
-| A test refuses bad input, and gives good input a verdict unless a value of K isn't finite | That K is finite, and that good regions and models are accepted |
+| A test refuses bad input, and gives good input a verdict unless a value of K isn't finite | That K is finite, and that good regions, models, grids and maps are accepted. Whether a map gives any area of the region a weight |
 | `distance_to` agrees with Pythagoras to 13 digits, for distances from 1e-18 to 1e25 | Shorter and longer ones |
 
 **Checked on every call:** no two spaced points are closer than `min_distance`, or than the `range` of
 a repulsion whose `factor` is 0, as `distance_to` measures it. `draw_spaced` would panic rather than
-return such a pair, and the check is proved to miss none.
+return such a pair, and the check is proved to miss none. It checks in the same way that no spaced
+point is where the map's weight is 0.
 
 **Checked by the compiler:** no call that takes a seed reads a clock, fresh random numbers or anything
 else from outside.
 
 **Only tested,** besides the table's right-hand column:
-- That each model has the right distribution. They're compared with slow textbook samplers and with
-  known formulas.
-- That a pattern looks the same at the border as in the middle. A small region is compared with a
-  window in a large one.
+- That each model has the right distribution, with a map or without. They're compared with slow
+  textbook samplers and with known formulas.
+- That a pattern looks the same at the border as in the middle, with no map or with equal weights. A
+  small region is compared with a window in a large one.
 - That false alarms come as often as the level says, and that real clumping and spacing are found.
 - That a seed repeats its result, and another seed gives another.
