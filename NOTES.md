@@ -1,30 +1,37 @@
 # Notes
 
 ## Open questions about the spec
-- **Is a sliver of a cell "area"?** A cell that only touches the region can be left with a sliver of
-  it by rounding. A part that's no thicker than that rounding is taken to have no area. So a map with
-  weight only there is refused, and in a test within cells, a point there stays where it is.
+- **What if rounding to a unit would break one of the rules below?** The ticket doesn't say, so the
+  rule is kept. A point whose nearest multiples are outside the region, or on weight 0, is left out,
+  and an observed one is refused. A hard minimum distance holds between the rounded points too.
+- **Is a row of multiples on the border meant to be thinner than the rest?** The ticket's first case
+  says so. So rule 4 is taken to be about where points fall, before they're rounded.
 
 ## Rules that must always hold
-These hold with a map or a grid too.
+These hold with a map, a grid or a unit too.
 1. Every point that I get back lies inside my region.
 2. Each clustered point names the parent that it was scattered from, even one beyond the border.
 3. No two points are ever closer than the hard minimum distance that I set, whether as
    `min_distance` or as a repulsion with a factor of 0.
 4. A pattern looks the same at the border as in the middle, if there's no map or all of its weights
-   are equal.
+   are equal. With a unit, a multiple only gets the points of the region that are nearest to it.
 5. The verdict comes from my pattern's exact rank among the simulations, over all distances
    together, and a simulation that ties with it counts against significance.
 6. A pattern that is mere chance is called significant no more often than the level that I chose.
    Chance is even over the region, or follows my map, or is even within each cell of my grid.
+   With a unit, it's then recorded to that unit.
 7. The same seed gives me the same pattern and the same verdict.
 8. No point that I get back ever lies where the map's weight is 0. A hidden parent may.
+9. With a unit, every coordinate of every point that I get back is a whole multiple of it, as nearly
+   as a computer's numbers allow. A hidden parent isn't rounded.
 
 ## Other rules
 - A point on a line between cells belongs to the cell to its right, or above. On or beyond a grid's
   sides, the nearest cell holds. A line is at the number that's nearest to its true place.
 - A grid is refused if it has no cells or doesn't cover the region's bounds. So is a map, and also if
   its rows are ragged, a weight is negative or not finite, or no area of the region has any weight.
+- A cell's part of the region has no area if it's no thicker than rounding. So a map with weight only
+  there is refused, and in a test within cells, a point there stays where it is.
 - A map multiplies the density of independent points, the density of offspring where they land, and
   the activity of spaced points, beyond the border too. Parents stay even.
 - In K on a map, a pair counts 1 over the product of its weights, and the sum is divided by that of
@@ -65,3 +72,10 @@ These hold with a map or a grid too.
   grid with 2^48 columns or rows, or whose coordinates times their number would overflow. Below that,
   time and memory are the only limits.
 - A spaced pattern is simulated over the region's whole bounding box, so that's what sets its cost.
+- A unit is refused unless it's a finite number above 0. A multiple is the number that I'd write for
+  it, so 3 units of 0.1 are 0.3. One that's beyond the region only in its last digit is still outside.
+- A point that a unit leaves out is drawn again if the count is fixed, as it is in a test's
+  simulations. Such a call is refused if every point would be left out. Other models just have fewer.
+- With a unit, spaced points repel from where they fall. With a hard minimum, they never coincide.
+- A test with a unit takes each observed point to be at its nearest multiples, and refuses one that's
+  over a thousandth of the unit from them. Its simulations are recorded as drawn points are.
