@@ -1,0 +1,56 @@
+// The unit to which coordinates are recorded, such as a metre or a pixel.
+
+import ../problem { Problem, check_positive }
+import ./point { Point }
+
+// The size is also kept as a fraction, of whole numbers if it has a short one. That makes 3 units
+// of 0.1 come out as 0.3, where a plain product would give 0.30000000000000004.
+pub type Unit { pub readonly size: F64, numerator: F64, denominator: F64 }
+
+// Whole numbers below this are held exactly.
+const exact_limit = F64(1 << 53)
+
+// Returns the unit that a caller asked for, if any.
+pub fn unit_of(size: F64?) -> Unit? fails Problem {
+  claim succeeds == is_usable_unit(size)
+  claim if succeeds { identical(result?.size, size) }
+
+  given = try size
+  check_positive("unit", given)
+  (numerator, denominator) = fraction_for(given)
+  Unit { size: given, numerator, denominator }
+}
+
+pub spec fn is_usable_unit(size: F64?) -> Bool {
+  some(given) = size else return true
+  given.is_finite() and given > 0.0
+}
+
+fn fraction_for(size: F64) -> (F64, F64) {
+  parts = (1.0 / size).round()
+  if 1.0 / parts == size { return (1.0, parts) }
+  (digits, exponent) = size.decimal_digits() else panic("a unit is finite")
+
+  // 10^22 is the last power of ten that's held exactly.
+  if -22 <= exponent < 0 { (F64(digits), F64.from_decimal(1, -exponent)) } else { (size, 1.0) }
+}
+
+// Returns a point as it would be recorded: at the nearest multiples of the unit, if there is one.
+pub fn rounded(point: Point, unit: Unit?) -> Point {
+  some(given) = unit else return point
+  Point { x: given.nearest(point.x), y: given.nearest(point.y) }
+}
+
+// Returns the nearest whole multiple of the unit.
+pub fn Unit.nearest(self, position: F64) -> F64 {
+  // Adding 0 turns -0 into 0.
+  multiple = @times((position / @size).round()) + 0.0
+
+  // Where the unit is finer than the numbers are, a position is as near to a multiple as any.
+  if (multiple - position).abs() <= @size { multiple } else { position }
+}
+
+fn Unit.times(self, count: F64) -> F64 {
+  product = count * @numerator
+  if product.abs() < exact_limit { product / @denominator } else { count * @size }
+}
