@@ -10,6 +10,7 @@ import ./analysis/simulation { chance_curves, curves_within_cells }
 import ./analysis/verdict
 import ./geometry/point
 import ./geometry/region
+import ./geometry/unit { is_rounded, unit_of }
 import ./ground/density_map
 import ./ground/grid as cells
 import ./ground/ground { Ground, check_map, has_weight, is_usable_map }
@@ -39,6 +40,9 @@ pub type Departure = verdict.Departure
 pub type Problem = problem.Problem
 
 // Each call that takes a seed `uses nothing`, so it can't read a clock or fresh random numbers.
+//
+// With a `unit`, each point comes back at its nearest whole multiples of that unit. It's left out
+// if those are outside the region, or on weight 0.
 
 // Draws points that take no notice of each other (a Poisson process). `density` is their mean
 // number per unit of area, and a map multiplies it.
@@ -47,14 +51,19 @@ pub fn draw_independent(
   density: F64,
   seed: Int,
   map: DensityMap? = none,
+  unit: F64? = none,
 ) -> List<Point> fails Problem uses nothing {
   claim if succeeds {
     every point in result { region.contains(point) and has_weight(map, point) }
   }
 
+  claim if succeeds {
+    every point in result { is_rounded(point, unit_of(unit)) }
+  }
+
   check_map(region, map)
   var rng = random.new(seed)
-  chance.draw(Ground.new(region, map), density, edit rng)
+  chance.draw(Ground.new(region, map, unit_of(unit)), density, edit rng)
 }
 
 // Draws exactly `count` points that take no notice of each other.

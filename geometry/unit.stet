@@ -41,6 +41,10 @@ pub fn rounded(point: Point, unit: Unit?) -> Point {
   Point { x: given.nearest(point.x), y: given.nearest(point.y) }
 }
 
+pub spec fn is_rounded(point: Point, unit: Unit?) -> Bool {
+  any place: Point { identical(point, rounded(place, unit)) }
+}
+
 // Returns the nearest whole multiple of the unit.
 pub fn Unit.nearest(self, position: F64) -> F64 {
   // Adding 0 turns -0 into 0.

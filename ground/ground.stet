@@ -1,8 +1,10 @@
-// A region with a weight at each place, which is 1 everywhere unless there's a map.
+// A region with a weight at each place, which is 1 everywhere unless there's a map, and with any
+// unit to which its points are recorded.
 
 import random { Rng }
 import ../geometry/point { Point }
 import ../geometry/region { Region, pieces_in }
+import ../geometry/unit { Unit, is_rounded, rounded }
 import ../problem { Problem }
 import ./density_map { DensityMap, plots_in }
 import ./grid { check_cover, covers }
@@ -11,19 +13,20 @@ import ./mosaic { Mosaic, Tile }
 pub type Ground {
   pub readonly region: read Region,
   pub readonly map: read DensityMap?,
+  pub readonly unit: Unit?,
   mosaic: Mosaic?,  // There's one if there's a map. It covers the region, and may overhang it.
 }
   claim (@mosaic is none) == (@map is none)
 
 // The arguments have to pass `check_map`.
-pub fn Ground.new(region: Region, map: DensityMap? = none) -> Ground {
-  some(given) = map else return Ground { region, map: none, mosaic: none }
+pub fn Ground.new(region: Region, map: DensityMap? = none, unit: Unit? = none) -> Ground {
+  some(given) = map else return Ground { region, map: none, unit, mosaic: none }
   var tiles = List<Tile>()
   for plot in plots_in(given, region.bounds) {
     for shape in pieces_in(region, plot.bounds) { tiles.push(Tile { shape, weight: plot.weight }) }
   }
 
-  Ground { region, map: given, mosaic: Mosaic.new(tiles) }
+  Ground { region, map: given, unit, mosaic: Mosaic.new(tiles) }
 }
 
 pub spec fn is_usable_map(region: Region, map: DensityMap?) -> Bool {
@@ -54,6 +57,20 @@ pub fn Ground.allows(self, point: Point) -> Bool {
   @region.contains(point) and has_weight(@map, point)
 }
 
+// Returns a point that fell on the ground as it's recorded, or none if rounding takes it out of the
+// region or onto weight 0. Moving it to other multiples would heap points up along the border.
+pub fn Ground.record(self, place: Point) -> Point? {
+  claim if result is some(point) {
+    identical(point, rounded(place, @unit)) and is_rounded(point, @unit)
+  }
+
+  claim if @allows(place) { (result is not none) == @allows(rounded(place, @unit)) }
+
+  if @unit is none { return place }
+  point = rounded(place, @unit)
+  if @allows(point) { point } else { none }
+}
+
 // Returns the greatest weight in the region.
 pub fn Ground.peak(self) -> F64 { @mosaic?.peak else 1.0 }
 
@@ -72,13 +89,20 @@ pub fn Ground.tries_for(self, peak_density: F64) -> F64 {
   peak_density * (@mosaic?.area else @region.area)
 }
 
-// Returns a point that falls in proportion to the weight, or none if it fell on an overhang.
+// Returns a place that falls in proportion to the weight, or none if it fell on an overhang.
 pub fn Ground.try_point(self, edit rng: Rng) -> Point? {
   claim if result is some(point) { @allows(point) }
 
   some(mosaic) = @mosaic else return @region.random_point(edit rng)
   point = mosaic.random_point(edit rng)
   if @allows(point) { point } else { none }
+}
+
+// The same, but returns the point as it's recorded.
+pub fn Ground.try_recorded(self, edit rng: Rng) -> Point? {
+  claim if result is some(point) { @allows(point) and is_rounded(point, @unit) }
+
+  @record(try @try_point(edit rng))
 }
 
 pub fn Ground.random_point(self, edit rng: Rng) -> Point {

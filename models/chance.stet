@@ -19,7 +19,7 @@ pub fn draw(ground: Ground, density: F64, edit rng: Rng) -> List<Point> fails Pr
   check_not_negative("density", density)
   var points = List<Point>()
   for _ in 0..poisson_count(ground.tries_for(density * ground.peak()), edit rng) {
-    if ground.try_point(edit rng) is some(point) { points.push(point) }
+    if ground.try_recorded(edit rng) is some(point) { points.push(point) }
   }
 
   points
