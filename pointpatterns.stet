@@ -88,6 +88,30 @@ pub fn draw_exactly_on_map(region: Region, count: Size, seed: Int, map: DensityM
   chance.scatter(Ground.new(region, map), count, edit rng)
 }
 
+// Draws exactly `count` points that are recorded to a unit, with or without a map. A point that's
+// left out is drawn again. It's a call of its own because a unit may be refused.
+pub fn draw_exactly_to_unit(
+  region: Region,
+  count: Size,
+  seed: Int,
+  unit: F64,
+  map: DensityMap? = none,
+) -> List<Point> fails Problem uses nothing {
+  claim if succeeds {
+    result.size == count
+      and every point in result { region.contains(point) and has_weight(map, point) }
+  }
+
+  claim if succeeds {
+    every point in result { is_rounded(point, unit_of(unit)) }
+  }
+
+  check_map(region, map)
+  ground = Ground.sifted(region, map, unit_of(unit)) else fail :unit_too_coarse
+  var rng = random.new(seed)
+  chance.scatter(ground, count, edit rng)
+}
+
 // Draws offspring gathered around hidden parents. Parents beyond the border, however far, send
 // their share of offspring into the region. A map multiplies the density of offspring where they
 // land, and leaves the parents even.

@@ -24,6 +24,7 @@ pub type Problem =
   | ragged_row(Int)
   | no_weight
   | point_on_zero_weight(Int)
+  | unit_too_coarse
 
 pub Problem is Shown {
   fn text(self) -> Text {
@@ -52,6 +53,7 @@ pub Problem is Shown {
       :ragged_row(index) => "the map's row at index {index} isn't as long as its first"
       :no_weight => "the map gives no area of the region a weight above 0"
       :point_on_zero_weight(index) => "the point at index {index} is where the map's weight is 0"
+      :unit_too_coarse => "the unit would round every point out of the region, or onto weight 0"
     }
   }
 }

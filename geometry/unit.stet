@@ -1,7 +1,7 @@
 // The unit to which coordinates are recorded, such as a metre or a pixel.
 
 import ../problem { Problem, check_positive }
-import ./point { Point }
+import ./point { Bounds, Point }
 
 // The size is also kept as a fraction, of whole numbers if it has a short one. That makes 3 units
 // of 0.1 come out as 0.3, where a plain product would give 0.30000000000000004.
@@ -52,6 +52,39 @@ pub fn Unit.nearest(self, position: F64) -> F64 {
 
   // Where the unit is finer than the numbers are, a position is as near to a multiple as any.
   if (multiple - position).abs() <= @size { multiple } else { position }
+}
+
+// Cuts off any strip along a box's sides whose points would be rounded out of the box. If nothing
+// is left, the result's width or height is 0 or less.
+pub fn Unit.trim(self, box: Bounds) -> Bounds {
+  (left, right) = @trim_span(box.left, box.right)
+  (bottom, top) = @trim_span(box.bottom, box.top)
+  Bounds { left, bottom, right, top }
+}
+
+fn Unit.trim_span(self, low: F64, high: F64) -> (F64, F64) {
+  (first, last) = (@nearest(low), @nearest(high))
+  (
+    if first < low { first + @size / 2.0 } else { low },
+    if last > high { last - @size / 2.0 } else { high },
+  )
+}
+
+// Cuts a box in two, near its middle and halfway between multiples. Returns none if all of its
+// points have the same nearest multiples.
+pub fn Unit.split(self, box: Bounds) -> (Bounds, Bounds)? {
+  (across, up) = (@divide(box.left, box.right), @divide(box.bottom, box.top))
+  if across is some(x) and (up is none or box.width() >= box.height()) {
+    return (Bounds { ..box, right: x }, Bounds { ..box, left: x })
+  }
+
+  y = try up
+  (Bounds { ..box, top: y }, Bounds { ..box, bottom: y })
+}
+
+fn Unit.divide(self, low: F64, high: F64) -> F64? {
+  line = (((low + high) / 2.0 / @size).floor() + 0.5) * @size
+  if low < line < high { line } else { none }
 }
 
 fn Unit.times(self, count: F64) -> F64 {

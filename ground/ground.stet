@@ -1,8 +1,10 @@
 // A region with a weight at each place, which is 1 everywhere unless there's a map, and with any
 // unit to which its points are recorded.
 
+part sifting
+
 import random { Rng }
-import ../geometry/point { Point }
+import ../geometry/point { Bounds, Point }
 import ../geometry/region { Region, pieces_in }
 import ../geometry/unit { Unit, is_rounded, rounded }
 import ../problem { Problem }
@@ -14,19 +16,27 @@ pub type Ground {
   pub readonly region: read Region,
   pub readonly map: read DensityMap?,
   pub readonly unit: Unit?,
-  mosaic: Mosaic?,  // There's one if there's a map. It covers the region, and may overhang it.
+  // There's one if there's a map, or if the ground is sifted for a unit. It may overhang the
+  // region.
+  mosaic: Mosaic?,
 }
-  claim (@mosaic is none) == (@map is none)
+  claim if @unit is none or @map is not none { (@mosaic is none) == (@map is none) }
 
 // The arguments have to pass `check_map`.
 pub fn Ground.new(region: Region, map: DensityMap? = none, unit: Unit? = none) -> Ground {
   some(given) = map else return Ground { region, map: none, unit, mosaic: none }
+  Ground { region, map: given, unit, mosaic: Mosaic.new(tiles_in(region, map, region.bounds)) }
+}
+
+// Returns tiles that cover the region's part of a box, wherever that has weight.
+fn tiles_in(region: Region, map: DensityMap?, box: Bounds) -> List<Tile> {
+  some(given) = map else return pieces_in(region, box).map(shape => Tile { shape, weight: 1.0 })
   var tiles = List<Tile>()
-  for plot in plots_in(given, region.bounds) {
+  for plot in plots_in(given, box) {
     for shape in pieces_in(region, plot.bounds) { tiles.push(Tile { shape, weight: plot.weight }) }
   }
 
-  Ground { region, map: given, unit, mosaic: Mosaic.new(tiles) }
+  tiles
 }
 
 pub spec fn is_usable_map(region: Region, map: DensityMap?) -> Bool {
@@ -105,10 +115,11 @@ pub fn Ground.try_recorded(self, edit rng: Rng) -> Point? {
   @record(try @try_point(edit rng))
 }
 
+// Tries until a point is recorded. With a unit, that may never happen unless the ground is sifted.
 pub fn Ground.random_point(self, edit rng: Rng) -> Point {
-  claim @allows(result)
+  claim @allows(result) and is_rounded(result, @unit)
 
   loop {
-    if @try_point(edit rng) is some(point) { return point }
+    if @try_recorded(edit rng) is some(point) { return point }
   }
 }

@@ -2,12 +2,15 @@
 
 import random { Rng }
 import ../geometry/point { Point }
+import ../geometry/unit { is_rounded }
 import ../ground/ground { Ground }
 import ../problem { Problem, check_count, check_not_negative }
 
-// Returns exactly `count` points, each of which falls in proportion to the weight.
+// Returns exactly `count` points, each of which falls in proportion to the weight. If the ground
+// has a unit, it has to be sifted.
 pub fn scatter(ground: Ground, count: Size, edit rng: Rng) -> List<Point> {
   claim result.size == count and every point in result { ground.allows(point) }
+  claim every point in result { is_rounded(point, ground.unit) }
 
   var points = List<Point>()
   for _ in 0..count { points.push(ground.random_point(edit rng)) }
