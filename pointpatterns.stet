@@ -114,12 +114,13 @@ pub fn draw_exactly_to_unit(
 
 // Draws offspring gathered around hidden parents. Parents beyond the border, however far, send
 // their share of offspring into the region. A map multiplies the density of offspring where they
-// land, and leaves the parents even.
+// land, and leaves the parents even. A unit doesn't round the parents.
 pub fn draw_clustered(
   region: Region,
   model: Clusters,
   seed: Int,
   map: DensityMap? = none,
+  unit: F64? = none,
 ) -> Families fails Problem uses nothing {
   claim if succeeds {
     every point in result.points() { region.contains(point) and has_weight(map, point) }
@@ -131,11 +132,15 @@ pub fn draw_clustered(
     }
   }
 
+  claim if succeeds {
+    every point in result.points() { is_rounded(point, unit_of(unit)) }
+  }
+
   // Each point names the parent that it came from, and each parent is named.
   claim if succeeds {
     every child in result.offspring {
       result.parents.get(child.parent) is some(parent)
-        and clusters.is_scattered_from(child.point, parent, model.spread)
+        and clusters.is_scattered_from(child.point, parent, model.spread, unit_of(unit))
     }
   }
 
@@ -143,7 +148,7 @@ pub fn draw_clustered(
 
   check_map(region, map)
   var rng = random.new(seed)
-  clusters.draw(Ground.new(region, map), model, edit rng)
+  clusters.draw(Ground.new(region, map, unit_of(unit)), model, edit rng)
 }
 
 // Draws points that discourage close neighbors. Points beyond the border push on those inside it.

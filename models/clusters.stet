@@ -2,6 +2,7 @@
 
 import random { Rng }
 import ../geometry/point { Point, check_bounds, random_in_disc }
+import ../geometry/unit { Unit, rounded }
 import ../ground/ground { Ground }
 import ../problem { Problem, check_count, check_not_negative, check_positive }
 import ./chance
@@ -34,7 +35,8 @@ pub fn Families.points(self) -> List<Point> { @offspring.map(child => child.poin
 // sibling also lands in the region, it wasn't the first, and the family is dropped.
 //
 // On a map, the time is multiplied by the greatest weight, and offspring only survive with the
-// share of that weight that there is where they land.
+// share of that weight that there is where they land. With a unit, they only survive if they can be
+// recorded.
 pub fn draw(ground: Ground, model: Clusters, edit rng: Rng) -> Families fails Problem {
   claim if succeeds { is_sound(result, ground, model.spread) }
   claim if succeeds { has_no_childless_parent(result) }
@@ -46,6 +48,7 @@ pub fn draw(ground: Ground, model: Clusters, edit rng: Rng) -> Families fails Pr
     invariant is_sound(families, ground, model.spread), has_no_childless_parent(families)
 
     first = ground.try_point(edit rng) else continue
+    recorded = ground.record(first) else continue
 
     // A spread is symmetric, so a parent lies around its child as the child does around it.
     spec state = rng
@@ -56,7 +59,7 @@ pub fn draw(ground: Ground, model: Clusters, edit rng: Rng) -> Families fails Pr
 
     index = families.parents.size
     families.parents.push(parent)
-    families.offspring.push(Offspring { point: first, parent: index })
+    families.offspring.push(Offspring { point: recorded, parent: index })
     var time_left = lifetime - born
     while next_inside(ground, parent, model.spread, time_left, edit rng) is some(birth) {
       families.offspring.push(Offspring { point: birth.point, parent: index })
@@ -72,7 +75,7 @@ pub spec fn is_sound(families: Families, ground: Ground, spread: Spread) -> Bool
   every child in families.offspring {
     ground.allows(child.point)
       and child.parent < families.parents.size
-      and is_scattered_from(child.point, families.parents[child.parent], spread)
+      and is_scattered_from(child.point, families.parents[child.parent], spread, ground.unit)
   }
 }
 
@@ -82,10 +85,13 @@ pub spec fn has_no_childless_parent(families: Families) -> Bool {
   }
 }
 
-// Whether the two are exactly one draw of the spread apart. That may be in either direction, since
-// a family's first member is drawn before its parent.
-pub spec fn is_scattered_from(point: Point, parent: Point, spread: Spread) -> Bool {
-  can_draw(parent, spread, point) or can_draw(point, spread, parent)
+// Whether the two were exactly one draw of the spread apart, before the point was rounded. That may
+// be in either direction, since a family's first member is drawn before its parent.
+pub spec fn is_scattered_from(point: Point, parent: Point, spread: Spread, unit: Unit?) -> Bool {
+  any place: Point {
+    identical(point, rounded(place, unit))
+      and (can_draw(parent, spread, place) or can_draw(place, spread, parent))
+  }
 }
 
 // Whether some state of the generator takes `center` to just this point.
@@ -105,13 +111,16 @@ type Birth { point: Point, time_left: F64 }
 // Gives a parent offspring until one survives in the region, or returns none if the time runs out.
 fn next_inside(ground: Ground, parent: Point, spread: Spread, time: F64, edit rng: Rng) -> Birth? {
   claim if result is some(birth) {
-    ground.allows(birth.point) and is_scattered_from(birth.point, parent, spread)
+    ground.allows(birth.point) and is_scattered_from(birth.point, parent, spread, ground.unit)
   }
 
   var time_left = time - chance.wait(edit rng)
   while time_left > 0.0 {
-    point = random_near(parent, spread, edit rng)
-    if ground.keeps(point, edit rng) { return Birth { point, time_left } }
+    place = random_near(parent, spread, edit rng)
+    if ground.keeps(place, edit rng) and ground.record(place) is some(point) {
+      return Birth { point, time_left }
+    }
+
     time_left -= chance.wait(edit rng)
   }
 

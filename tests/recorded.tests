@@ -1,6 +1,6 @@
 // A user's calls for points that are recorded to a unit.
 
-import pointpatterns { DensityMap, Point, Problem, Region }
+import pointpatterns { Clusters, DensityMap, Point, Problem, Region }
 import random
 import ./samples { at, averages, patchwork, regions }
 
@@ -163,6 +163,64 @@ test "a fixed count is only refused where no free point is recorded" (seed: Int)
   expect points.size == 8 and points == recorded(points, region, map, unit)
 }
 
+const groves = Clusters { parent_density: 0.003, mean_offspring: 10.0, spread: :gaussian(2.0) }
+
+test "offspring are rounded, and their parents aren't" {
+  draws =
+    List.filled_by(300, seed => pointpatterns.draw_clustered(field(), groves, seed, unit: 0.5))
+  expect averages(draws.map(families => F64(families.offspring.size)), 300.0)
+  for families in draws {
+    expect are_multiples(families.points(), 0.5)
+    expect families.parents.all(parent => parent != by_hand(parent, 0.5))
+  }
+}
+
+test "rounded offspring are inside and name their parents, and no parent is left childless" (
+  seed: Int,
+) {
+  (region, map) = (regions()[each(0..3)], map_or_none())
+  model = Clusters { parent_density: 0.3, mean_offspring: 2.0, spread: :disc(0.5) }
+  families = pointpatterns.draw_clustered(region, model, seed, map, 1.0)
+  expect families.points() == recorded(families.points(), region, map, 1.0)
+  expect Set.of(families.offspring.map(child => child.parent)).size == families.parents.size
+  for child in families.offspring {
+    // Some place that's nearest to the point is within the spread's radius of the parent.
+    parent = families.parents[child.parent]
+    gaps = [child.point.x - parent.x, child.point.y - parent.y].map(d => max(d.abs() - 0.5, 0.0))
+    expect gaps[0].hypot(gaps[1]) <= 0.5 + 1e-12
+  }
+}
+
+test "clusters have as many points and close pairs as those that are rounded by hand" {
+  (region, map) = (regions()[2], map_or_none())
+  model = Clusters { parent_density: 0.1, mean_offspring: 5.0, spread: :gaussian(1.0) }
+  check_alike(
+    seed => pointpatterns.draw_clustered(region, model, seed, map, 1.0).points(),
+    seed => recorded(
+      pointpatterns.draw_clustered(region, model, seed, map).points(),
+      region,
+      map,
+      1.0,
+    ),
+  )
+}
+
+// Compares two ways to draw a pattern from a seed.
+fn check_alike(
+  ours: fn(Int) -> List<Point> fails Problem,
+  plain: fn(Int) -> List<Point> fails Problem,
+) {
+  pairs = List.filled_by(1000, i => (ours(2 * i), plain(2 * i + 1)))
+  expect averages(pairs.map(((a, b)) => F64(a.size - b.size)), 0.0)
+  expect averages(pairs.map(((a, b)) => F64(close_pairs(a, 2.1) - close_pairs(b, 2.1))), 0.0)
+}
+
+fn close_pairs(points: [Point], limit: F64) -> Int {
+  var pairs = 0
+  for i, a in points { pairs += points[..i].count(b => a.distance_to(b) < limit) }
+  pairs
+}
+
 test "every call refuses a unit that isn't a finite number above 0" {
   (unit, problem) = each(
     (0.0, Problem.not_positive("unit")),
@@ -173,4 +231,5 @@ test "every call refuses a unit that isn't a finite number above 0" {
 
   expect pointpatterns.draw_independent(field(), 0.01, 1, unit: unit) fails problem
   expect pointpatterns.draw_exactly_to_unit(field(), 10, 1, unit) fails problem
+  expect pointpatterns.draw_clustered(field(), groves, 1, unit: unit) fails problem
 }
