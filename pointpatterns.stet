@@ -152,7 +152,8 @@ pub fn draw_clustered(
 }
 
 // Draws points that discourage close neighbors. Points beyond the border push on those inside it.
-// A map multiplies the activity, beyond the border too.
+// A map multiplies the activity, beyond the border too. With a unit, a hard minimum distance holds
+// both before and after rounding.
 // The result isn't in a random order, so shuffle it before you take a part of it.
 pub fn draw_spaced(
   region: Region,
@@ -160,6 +161,7 @@ pub fn draw_spaced(
   seed: Int,
   effort: Effort = Effort {},
   map: DensityMap? = none,
+  unit: F64? = none,
 ) -> List<Point> fails Problem uses nothing {
   claim if succeeds {
     every point in result { region.contains(point) and has_weight(map, point) }
@@ -171,6 +173,10 @@ pub fn draw_spaced(
     }
   }
 
+  claim if succeeds {
+    every point in result { is_rounded(point, unit_of(unit)) }
+  }
+
   // A factor of 0 makes the repulsion's range a hard minimum too.
   claim if succeeds and model.repulsion is some(repulsion) and repulsion.factor == 0.0 {
     every i in 0..result.size {
@@ -179,7 +185,7 @@ pub fn draw_spaced(
   }
 
   // The chain gets all of its sweeps, in a box that has the whole margin on each of its four sides.
-  spec margin = effort.margin * max(model.min_distance, model.repulsion?.range else 0.0)
+  spec margin = effort.margin * spacing.reach_of(model, unit)
 
   claim if succeeds { spacing.run_chain returned _ }
   claim before spacing.run_chain(box, _, sweeps, _, _) {
@@ -192,7 +198,7 @@ pub fn draw_spaced(
 
   check_map(region, map)
   var rng = random.new(seed)
-  spacing.draw(region, map, model, effort, edit rng)
+  spacing.draw(region, map, unit_of(unit), model, effort, edit rng)
 }
 
 // Returns Ripley's K at each distance, corrected for the neighbors that are beyond the border. For

@@ -69,16 +69,20 @@ pub fn Ground.allows(self, point: Point) -> Bool {
 
 // Returns a point that fell on the ground as it's recorded, or none if rounding takes it out of the
 // region or onto weight 0. Moving it to other multiples would heap points up along the border.
-pub fn Ground.record(self, place: Point) -> Point? {
+pub fn record_in(region: Region, map: read DensityMap?, unit: Unit?, place: Point) -> Point? {
   claim if result is some(point) {
-    identical(point, rounded(place, @unit)) and is_rounded(point, @unit)
+    identical(point, rounded(place, unit)) and is_rounded(point, unit)
   }
 
+  if unit is none { return place }
+  point = rounded(place, unit)
+  if region.contains(point) and has_weight(map, point) { point } else { none }
+}
+
+pub fn Ground.record(self, place: Point) -> Point? {
   claim if @allows(place) { (result is not none) == @allows(rounded(place, @unit)) }
 
-  if @unit is none { return place }
-  point = rounded(place, @unit)
-  if @allows(point) { point } else { none }
+  record_in(@region, @map, @unit, place)
 }
 
 // Returns the greatest weight in the region.

@@ -9,8 +9,9 @@ import ../geometry/point { Bounds, Point, check_bounds, random_in_bounds }
 import ../geometry/region { Region }
 import ../geometry/separation { Direction, are_apart, check_apart, position }
 import ../geometry/trapezoid { Trapezoid }
+import ../geometry/unit { Unit, is_rounded, rounded }
 import ../ground/density_map { DensityMap, plots_in }
-import ../ground/ground { has_weight }
+import ../ground/ground { has_weight, record_in }
 import ../ground/mosaic { Mosaic, Tile }
 import ../problem { Problem, check_count, check_not_negative, check_positive }
 
@@ -33,6 +34,7 @@ pub data Effort {
 pub fn draw(
   region: Region,
   map: DensityMap?,
+  unit: Unit?,
   model: Spacing,
   effort: Effort,
   edit rng: Rng,
@@ -42,11 +44,16 @@ pub fn draw(
     every point in result { region.contains(point) and has_weight(map, point) }
   }
 
+  claim if succeeds {
+    every point in result { is_rounded(point, unit) }
+  }
+
   check_model(model, effort)
-  rules = Rules.new(model)
+  rules = Rules.new(model, unit)
   box = region.bounds.widened(effort.margin * rules.reach)
   var points = run_chain(box, rules, effort.sweeps, map, edit rng)
   points.retain(point => region.contains(point))
+  points = points.filter_map(place => record_in(region, map, unit, place))
 
   // The check is quickest along the region's longer side.
   direction: Direction = if region.bounds.width() >= region.bounds.height() { :across } else { :up }
@@ -58,6 +65,13 @@ pub fn draw(
   if not points.all(point => has_weight(map, point)) { panic("the chain put a point on weight 0") }
 
   points
+}
+
+// The longer of a model's two distances. With a unit, a hard minimum reaches 3 units further.
+pub spec fn reach_of(model: Spacing, unit: F64?) -> F64 {
+  range = max(model.min_distance, model.repulsion?.range else 0.0)
+  hard = hard_distance(model)
+  if unit is some(size) and hard > 0.0 { max(range, hard + 3.0 * size) } else { range }
 }
 
 // Returns the distance within which no pair may lie. A factor of 0 forbids its whole range.
@@ -98,35 +112,74 @@ fn run_chain(
 }
 
 // A model in the form that the chain uses. Points that are `reach` or more apart don't interact.
-type Rules { activity: F64, min_distance: F64, reach: F64, factor: F64 }
+type Rules {
+  activity: F64,
+  min_distance: F64,
+  range: F64,
+  factor: F64,
+  rounded_core: RoundedCore?,
+  reach: F64,
+}
 
-fn Rules.new(model: Spacing) -> Rules {
+// A hard minimum distance has to hold between points once they're rounded, too. The chain sees to
+// that, since leaving out the pairs that break it afterward would lose more points.
+type RoundedCore { unit: Unit, distance: F64 }
+
+// Rounding moves each of two points by at most a unit along each axis, so under 3 units in all.
+fn RoundedCore.reach(self) -> F64 { @distance + 3.0 * @unit.size }
+
+fn RoundedCore.forbids(self, grid: NeighborGrid, place: Point) -> Bool {
+  point = rounded(place, @unit)
+  var is_forbidden = false
+  grid.each_neighbor(place, @reach(), (_, cell, index) => {
+    if point.distance_to(rounded(grid.cells[cell][index], @unit)) < @distance {
+      is_forbidden = true
+    }
+  })
+
+  is_forbidden
+}
+
+fn Rules.new(model: Spacing, unit: Unit? = none) -> Rules {
   repulsion = model.repulsion else Repulsion { range: 0.0, factor: 1.0 }
+  range = max(model.min_distance, repulsion.range)
+  rounded_core: RoundedCore? = match unit {
+    some(given) if hard_distance(model) > 0.0 => RoundedCore {
+      unit: given,
+      distance: hard_distance(model),
+    }
+    else => none
+  }
+
   Rules {
     activity: model.activity,
     min_distance: model.min_distance,
-    reach: max(model.min_distance, repulsion.range),
+    range,
     factor: repulsion.factor,
+    rounded_core,
+    reach: if rounded_core is some(core) { max(range, core.reach()) } else { range },
   }
 }
 
 // Returns how likely a new point is here, next to how likely it would be with no neighbors.
 fn Rules.welcome(self, grid: NeighborGrid, point: Point) -> F64 {
   var welcome = 1.0
-  grid.each_distance(point, @reach, distance => {
-    if distance < @min_distance { welcome = 0.0 } else if distance < @reach { welcome *= @factor }
+  grid.each_distance(point, @range, distance => {
+    if distance < @min_distance { welcome = 0.0 } else if distance < @range { welcome *= @factor }
   })
 
+  if @rounded_core is some(core) and welcome > 0.0 and core.forbids(grid, point) { return 0.0 }
   welcome
 }
 
 // Estimates the pattern's density, which only sets the size of the cells and of a sweep. The
 // density is about activity * exp(-density * shadow), where shadow is the area that a point denies
 // to others, and this is Winitzki's approximate solution. A point can't deny more than the `room`
-// that there is.
+// that there is, and with a rounded core it denies at least the square that's rounded with it.
 fn Rules.rough_density(self, room: F64 = F64.infinity()) -> F64 {
-  core = min(pi * @min_distance * @min_distance, room)
-  shadow = core + (1.0 - @factor) * (min(pi * @reach * @reach, room) - core)
+  least = (@rounded_core?.unit.size else 0.0).powi(2)
+  core = min(max(pi * @min_distance * @min_distance, least), room)
+  shadow = core + (1.0 - @factor) * (min(max(pi * @range * @range, least), room) - core)
   if @activity * shadow < 1e-9 { return @activity }
   log = (@activity * shadow).log1p()
   log * (1.0 - log.log1p() / (2.0 + log)) / shadow

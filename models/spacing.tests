@@ -1,3 +1,4 @@
+import ../geometry/unit { unit_of }
 import ../ground/ground { Ground }
 import ../tests/samples { at, averages, mean, patchwork, plot, regions }
 import ./chance
@@ -8,9 +9,10 @@ fn sample(
   seed: Int,
   effort: Effort = Effort {},
   map: DensityMap? = none,
+  unit: F64? = none,
 ) -> List<Point> {
   var rng = random.new(seed)
-  draw(region, map, model, effort, edit rng)
+  draw(region, map, unit_of(unit), model, effort, edit rng)
 }
 
 fn close_pairs(points: [Point], limit: F64) -> Int {
@@ -76,6 +78,27 @@ test "it agrees with the model's definition on points and close pairs" {
     plain = sample_by_rejection(plot(), model, seed)
     extra_points.push(F64(ours.size - plain.size))
     extra_pairs.push(F64(close_pairs(ours, 2.0) - close_pairs(plain, 2.0)))
+  }
+
+  expect averages(extra_points, 0.0) and averages(extra_pairs, 0.0)
+}
+
+test "with a unit, it agrees with the patterns of the definition that stay apart when rounded" {
+  set_time_limit(120s)
+  model = Spacing {
+    activity: 0.12,
+    min_distance: 0.8,
+    repulsion: Repulsion { range: 2.0, factor: 0.5 },
+  }
+
+  size = each(0.5, 2.5)
+  var extra_points = List<F64>(), extra_pairs = List<F64>()
+  for seed in 0..2000 {
+    plain = sample_by_rejection(plot(), model, seed).map(point => rounded(point, unit_of(size)))
+    if close_pairs(plain, 0.8) > 0 { continue }
+    ours = sample(plot(), model, seed, Effort { sweeps: 40, margin: 0.0 }, unit: size)
+    extra_points.push(F64(ours.size - plain.size))
+    extra_pairs.push(F64(close_pairs(ours, 2.6) - close_pairs(plain, 2.6)))
   }
 
   expect averages(extra_points, 0.0) and averages(extra_pairs, 0.0)

@@ -2,7 +2,7 @@
 // and compare a small region with a window of the same size in the middle of a large one.
 
 import pointpatterns {
-  Clusters, DensityMap, Effort, Point, Problem, Region, Repulsion, Spacing, Spread,
+  Bounds, Clusters, DensityMap, Effort, Point, Problem, Region, Repulsion, Spacing, Spread,
 }
 import ./samples { averages, park, plot, pond }
 
@@ -42,6 +42,18 @@ test "with the default margin, a spaced pattern doesn't notice the border" {
   model = each(hard, soft)
   effort = Effort { sweeps: 20 }
   check_border((region, seed) => pointpatterns.draw_spaced(region, model, seed, effort))
+}
+
+// The window's sides are halfway between multiples, so it has just the points that fell in it.
+test "with a unit, a spaced pattern doesn't notice the border" {
+  set_time_limit(120s)
+  (model, effort) = (Spacing { activity: 10.0, min_distance: 0.7 }, Effort { sweeps: 4 })
+  check_border((region, seed) => {
+    Bounds { left, bottom, right, top } = region.bounds
+    moved = Region.rectangle(left + 0.25, bottom + 0.25, right + 0.25, top + 0.25)
+    pointpatterns.draw_spaced(moved, model, seed, effort, unit: 0.5)
+      .map(point => Point { x: point.x - 0.25, y: point.y - 0.25 })
+  })
 }
 
 test "a clustered pattern doesn't notice the border" {

@@ -1,8 +1,8 @@
 // A user's calls for points that are recorded to a unit.
 
-import pointpatterns { Clusters, DensityMap, Point, Problem, Region }
+import pointpatterns { Clusters, DensityMap, Effort, Point, Problem, Region, Repulsion, Spacing }
 import random
-import ./samples { at, averages, patchwork, regions }
+import ./samples { at, averages, mean, patchwork, regions }
 
 fn field() -> Region { Region.rectangle(0.0, 0.0, 100.0, 100.0) }
 
@@ -221,6 +221,47 @@ fn close_pairs(points: [Point], limit: F64) -> Int {
   pairs
 }
 
+const shade = Spacing { activity: 0.05, repulsion: Repulsion { range: 5.0, factor: 0.5 } }
+
+test "spaced points with a unit are as many as with none" {
+  set_time_limit(120s)
+  patterns = List.filled_by(40, seed => pointpatterns.draw_spaced(field(), shade, seed, unit: 0.1))
+  expect mean(patterns.map(points => F64(points.size))).is_near(206.0, 4.0)
+  expect patterns.all(points => are_multiples(points, 0.1))
+}
+
+test "with no hard minimum, spaced points repel from where they fall, and may coincide" {
+  (region, map, effort) = (regions()[each(0..3)], map_or_none(), Effort { sweeps: 20 })
+  model = Spacing { activity: 3.0, repulsion: Repulsion { range: 0.7, factor: 0.5 } }
+  points = pointpatterns.draw_spaced(region, model, 1, effort, map, 1.0)
+  plain = recorded(pointpatterns.draw_spaced(region, model, 1, effort, map), region, map, 1.0)
+  expect points.sorted_by(p => (p.x, p.y)) == plain.sorted_by(p => (p.x, p.y))
+  expect close_pairs(points, 0.5) > 0
+}
+
+test "a hard minimum holds between rounded points, however crowded" (seed: Int) {
+  var rng = random.new(seed)
+  (region, unit) = (regions()[rng.below(3)], [1.0, 0.5, 0.1][rng.below(3)])
+  map: DensityMap? = if rng.chance(0.5) { patchwork() } else { none }
+  (activity, hard) = (F64(10).powi(rng.between(0, 4)), 0.1 * F64(rng.between(4, 30)))
+  model = if rng.chance(0.5) {
+    Spacing { activity, min_distance: hard }
+  } else {
+    Spacing { activity, repulsion: Repulsion { range: hard, factor: 0.0 } }
+  }
+
+  points =
+    pointpatterns.draw_spaced(region, model, seed, Effort { sweeps: 1, margin: 0.2 }, map, unit)
+  expect close_pairs(points, hard) == 0 and points == recorded(points, region, map, unit)
+}
+
+test "with a hard minimum under the unit, a crowd has one point at each multiple" {
+  model = Spacing { activity: 1e4, min_distance: 1e-3 }
+  points = pointpatterns.draw_spaced(field(), model, 1, Effort { sweeps: 20 }, unit: 10.0)
+  expect points.count(p => 0.0 < p.x < 100.0 and 0.0 < p.y < 100.0) == 81
+  expect close_pairs(points, 10.0) == 0
+}
+
 test "every call refuses a unit that isn't a finite number above 0" {
   (unit, problem) = each(
     (0.0, Problem.not_positive("unit")),
@@ -232,4 +273,5 @@ test "every call refuses a unit that isn't a finite number above 0" {
   expect pointpatterns.draw_independent(field(), 0.01, 1, unit: unit) fails problem
   expect pointpatterns.draw_exactly_to_unit(field(), 10, 1, unit) fails problem
   expect pointpatterns.draw_clustered(field(), groves, 1, unit: unit) fails problem
+  expect pointpatterns.draw_spaced(field(), shade, 1, unit: unit) fails problem
 }
