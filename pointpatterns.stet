@@ -10,7 +10,9 @@ import ./analysis/simulation { chance_curves, curves_within_cells }
 import ./analysis/verdict
 import ./geometry/point
 import ./geometry/region
-import ./geometry/unit { is_rounded, unit_of }
+import ./geometry/unit {
+  all_rounded, check_multiples, is_off_unit, is_rounded, is_usable_unit, unit_of,
+}
 import ./ground/density_map
 import ./ground/grid as cells
 import ./ground/ground { Ground, check_map, has_weight, is_usable_map }
@@ -230,37 +232,44 @@ pub data TestOptions {
 }
 
 // Tests a pattern against chance, which is as many points scattered independently over the region.
-// With a map they fall in proportion to its weight, and every curve is K on that map.
+// With a map they fall in proportion to its weight, and every curve is K on that map. With a unit
+// they're recorded to it, and each observed point is taken to be at its nearest multiples.
 pub fn test_pattern(
   region: Region,
   points: [Point],
   seed: Int,
   options: TestOptions = TestOptions {},
   map: DensityMap? = none,
+  unit: F64? = none,
 ) -> Report fails Problem uses nothing {
   spec tested_at = options.distances else default_distances(region, points.size)
+  spec tested = all_rounded(points, unit_of(unit))
+  spec sifted = Ground.sifted(region, map, unit_of(unit))
 
   // The verdict comes from the rank of the pattern's K among those of all the simulations.
   claim if succeeds {
-    verdict.is_ranked(
-      result,
-      ripley.curve(region, points, tested_at, map),
-      chance_curves(region, points.size, tested_at, seed, options.simulations, map),
-      options.level,
-      options.side,
-    )
+    sifted is some(ground)
+      and verdict.is_ranked(
+        result,
+        ripley.curve(region, tested, tested_at, map),
+        chance_curves(ground, points.size, tested_at, seed, options.simulations),
+        options.level,
+        options.side,
+      )
   }
 
   // Every simulation whose K equals the pattern's counts against significance.
-  claim if succeeds and ripley.curve(region, points, tested_at, map) returns own {
+  claim if succeeds
+      and sifted is some(ground)
+      and ripley.curve(region, tested, tested_at, map) returns own {
     result.rank
-      >= 1 + chance_curves(region, points.size, tested_at, seed, options.simulations, map)
+      >= 1 + chance_curves(ground, points.size, tested_at, seed, options.simulations)
         .count(curve => identical(curve, own))
   }
 
   claim if succeeds { result.simulations == options.simulations }
   claim if succeeds {
-    verdict.is_explained(result, tested_at, ripley.curve(region, points, tested_at, map))
+    verdict.is_explained(result, tested_at, ripley.curve(region, tested, tested_at, map))
   }
 
   // Bad input gets no verdict, and good input gets one unless a value of K isn't finite.
@@ -268,14 +277,20 @@ pub fn test_pattern(
     and ripley.are_usable_distances(tested_at)
     and points.size >= 2
     and is_usable_map(region, map)
-    and every point in points { region.contains(point) and has_weight(map, point) }
+    and is_usable_unit(unit)
+    and (every point in points { not is_off_unit(point, unit_of(unit)) })
+    and (every point in tested { region.contains(point) and has_weight(map, point) })
+    and (unit is none or sifted is not none)
 
   claim if is_good { succeeds or fails :not_finite(_) } else { fails }
 
   verdict.check_level(options.level, options.simulations)
+  checked_unit = unit_of(unit)
+  check_multiples(points, checked_unit)
   distances = options.distances else default_distances(region, points.size)
-  observed = ripley_k(region, points, distances, map)
-  simulated = chance_curves(region, points.size, distances, seed, options.simulations, map)
+  observed = ripley_k(region, all_rounded(points, checked_unit), distances, map)
+  ground = Ground.sifted(region, map, checked_unit) else fail :unit_too_coarse
+  simulated = chance_curves(ground, points.size, distances, seed, options.simulations)
   compare_curves(distances, observed, simulated, options.level, options.side)
 }
 

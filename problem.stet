@@ -25,6 +25,7 @@ pub type Problem =
   | no_weight
   | point_on_zero_weight(Int)
   | unit_too_coarse
+  | point_off_unit(Int)
 
 pub Problem is Shown {
   fn text(self) -> Text {
@@ -54,6 +55,8 @@ pub Problem is Shown {
       :no_weight => "the map gives no area of the region a weight above 0"
       :point_on_zero_weight(index) => "the point at index {index} is where the map's weight is 0"
       :unit_too_coarse => "the unit would round every point out of the region, or onto weight 0"
+      :point_off_unit(index) =>
+        "the point at index {index} has a coordinate that isn't a multiple of the unit"
     }
   }
 }

@@ -4,38 +4,38 @@ import parallel
 import random { Rng }
 import ../geometry/point { Point }
 import ../geometry/region { Region }
-import ../ground/density_map { DensityMap }
+import ../geometry/unit { is_rounded }
 import ../ground/grid { Grid }
 import ../ground/ground { Ground }
 import ../models/chance
 import ../models/within_cells { CellParts, rescatter }
 import ./ripley
 
-// Returns the K of each simulation, measured just as the observed pattern's is.
+// Returns the K of each simulation, measured just as the observed pattern's is. If the ground has a
+// unit, it has to be sifted.
 pub fn chance_curves(
-  region: Region,
+  ground: Ground,
   count: Size,
   distances: [F64],
   seed: Int,
   simulations: Size,
-  map: DensityMap?,
 ) -> List<List<F64>> {
   claim result.size == simulations and every curve in result { curve.size == distances.size }
   claim every i, curve in result {
     identical(
       curve,
-      ripley.curve(region, chance_pattern(Ground.new(region, map), count, seed, i), distances, map),
+      ripley.curve(ground.region, chance_pattern(ground, count, seed, i), distances, ground.map),
     )
   }
 
-  ground = Ground.new(region, map)
   parallel.filled_by(simulations, i => {
-    ripley.curve(region, chance_pattern(ground, count, seed, i), distances, map)
+    ripley.curve(ground.region, chance_pattern(ground, count, seed, i), distances, ground.map)
   })
 }
 
 fn chance_pattern(ground: Ground, count: Size, seed: Int, simulation: Size) -> List<Point> {
   claim result.size == count and every point in result { ground.allows(point) }
+  claim every point in result { is_rounded(point, ground.unit) }
 
   var rng = generator_for(seed, simulation)
   chance.scatter(ground, count, edit rng)

@@ -54,6 +54,32 @@ pub fn Unit.nearest(self, position: F64) -> F64 {
   if (multiple - position).abs() <= @size { multiple } else { position }
 }
 
+// Returns observed points at the very numbers that simulated ones get. Otherwise, a pair that's a
+// whole number of units apart could count at one distance for them, and at the next for those.
+pub fn all_rounded(points: [Point], unit: Unit?) -> List<Point> {
+  claim result.size == points.size
+  claim if unit is none { identical(result[..], points) }
+
+  points.map(point => rounded(point, unit))
+}
+
+pub fn check_multiples(points: [Point], unit: Unit?) fails Problem {
+  claim succeeds == every point in points { not is_off_unit(point, unit) }
+
+  if points.find_where(point => is_off_unit(point, unit)) is some(index) {
+    fail :point_off_unit(index)
+  }
+}
+
+pub fn is_off_unit(point: Point, unit: Unit?) -> Bool {
+  unit is some(given) and (given.is_off(point.x) or given.is_off(point.y))
+}
+
+// The second term is for the last digits, which put 5.001 just over a thousandth from 5.
+fn Unit.is_off(self, position: F64) -> Bool {
+  (position - @nearest(position)).abs() > @size / 1000.0 + 4.0 * F64.epsilon() * position.abs()
+}
+
 // Cuts off any strip along a box's sides whose points would be rounded out of the box. If nothing
 // is left, the result's width or height is 0 or less.
 pub fn Unit.trim(self, box: Bounds) -> Bounds {

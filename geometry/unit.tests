@@ -30,6 +30,7 @@ test "a unit of any size gives a multiple, as nearly as numbers allow" (seed: In
   position = size * rng.normal().ldexp(rng.between(-3, 70))
   nearest = sized(size).nearest(position)
   play = 2.0 * F64.epsilon() * position.abs()
+  expect not sized(size).is_off(nearest)
   expect 2.0 * (nearest - position).abs() <= size + 2.0 * play
 
   // The remainder is exact.
