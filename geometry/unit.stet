@@ -6,9 +6,13 @@ import ./point { Bounds, Point }
 // The size is also kept as a fraction, of whole numbers if it has a short one. That makes 3 units
 // of 0.1 come out as 0.3, where a plain product would give 0.30000000000000004.
 pub type Unit { pub readonly size: F64, numerator: F64, denominator: F64 }
+  claim 1.0 <= @denominator <= greatest_exact_power and @numerator / @denominator == @size
 
 // Whole numbers below this are held exactly.
 const exact_limit = F64(1 << 53)
+
+// This is the last power of ten that's held exactly.
+const greatest_exact_power = 1e22
 
 // Returns the unit that a caller asked for, if any.
 pub fn unit_of(size: F64?) -> Unit? fails Problem {
@@ -26,13 +30,17 @@ pub spec fn is_usable_unit(size: F64?) -> Bool {
   given.is_finite() and given > 0.0
 }
 
+// Tries one part of a whole number, and then the size's decimal digits.
 fn fraction_for(size: F64) -> (F64, F64) {
-  parts = (1.0 / size).round()
-  if 1.0 / parts == size { return (1.0, parts) }
   (digits, exponent) = size.decimal_digits() else panic("a unit is finite")
+  for (top, bottom) in [
+    (1.0, (1.0 / size).round()),
+    (F64(digits), F64.from_decimal(1, -exponent)),
+  ] {
+    if 1.0 <= bottom <= greatest_exact_power and top / bottom == size { return (top, bottom) }
+  }
 
-  // 10^22 is the last power of ten that's held exactly.
-  if -22 <= exponent < 0 { (F64(digits), F64.from_decimal(1, -exponent)) } else { (size, 1.0) }
+  (size, 1.0)
 }
 
 // Returns a point as it would be recorded: at the nearest multiples of the unit, if there is one.
@@ -47,8 +55,18 @@ pub spec fn is_rounded(point: Point, unit: Unit?) -> Bool {
 
 // Returns the nearest whole multiple of the unit.
 pub fn Unit.nearest(self, position: F64) -> F64 {
+  // It's the nearest multiple to 14 digits, for numbers whose rounding the prover can follow.
+  spec exact = (position / @size).round() * @size
+
+  claim if 1e-18 <= @size <= 1e18 and position.abs() <= 1e10 * @size {
+    (result - exact).abs() <= 1e-14 * exact.abs() + 1e-40
+      and (result - position).abs() <= 0.501 * @size
+  }
+
   // Adding 0 turns -0 into 0.
   multiple = @times((position / @size).round()) + 0.0
+
+  proof half_a_unit(position, @size, multiple)
 
   // Where the unit is finer than the numbers are, a position is as near to a multiple as any.
   if (multiple - position).abs() <= @size { multiple } else { position }
@@ -114,6 +132,39 @@ fn Unit.divide(self, low: F64, high: F64) -> F64? {
 }
 
 fn Unit.times(self, count: F64) -> F64 {
+  spec is_modest = 1e-18 <= @size <= 1e18 and count.abs() <= 1e13
+
+  claim if is_modest {
+    (result - count * @size).abs() <= 2e-15 * (count * @size).abs() + 1e-42
+  }
+
   product = count * @numerator
+  proof fraction_is_close(@numerator, @denominator, count)
   if product.abs() < exact_limit { product / @denominator } else { count * @size }
+}
+
+proof fn fraction_is_close(top: F64, bottom: F64, count: F64) {
+  spec size = top / bottom
+
+  claim if 1.0 <= bottom <= 1e22 and 1e-18 <= size <= 1e18 { top.abs() <= 1e41 }
+  claim if 1.0 <= bottom <= 1e22 and top.abs() <= 1e41 and count.abs() <= 1e13 {
+    (count * top / bottom - count * size).abs() <= 2e-15 * (count * size).abs() + 1e-42
+  } by {
+    cases top >= 0.0
+    cases count >= 0.0
+  }
+}
+
+proof fn half_a_unit(position: F64, size: F64, multiple: F64) {
+  spec is_modest = 1e-18 <= size <= 1e18 and position.abs() <= 1e10 * size
+  spec exact = (position / size).round() * size
+
+  claim if is_modest { (position / size).round().abs() <= 1e13 }
+  claim if is_modest {
+    (exact - position).abs() <= 0.5001 * size and exact.abs() <= 2e10 * size
+  }
+
+  claim if is_modest and (multiple - exact).abs() <= 1e-14 * exact.abs() + 1e-40 {
+    (multiple - position).abs() <= 0.501 * size
+  }
 }
