@@ -175,14 +175,14 @@ fn Rules.welcome(self, grid: NeighborGrid, point: Point) -> F64 {
 // Estimates the pattern's density, which only sets the size of the cells and of a sweep. The
 // density is about activity * exp(-density * shadow), where shadow is the area that a point denies
 // to others, and this is Winitzki's approximate solution. A point can't deny more than the `room`
-// that there is, and with a rounded core it denies at least the square that's rounded with it.
+// that there is. With a rounded core, there's at most one point for each pair of multiples.
 fn Rules.rough_density(self, room: F64 = F64.infinity()) -> F64 {
-  least = (@rounded_core?.unit.size else 0.0).powi(2)
-  core = min(max(pi * @min_distance * @min_distance, least), room)
-  shadow = core + (1.0 - @factor) * (min(max(pi * @range * @range, least), room) - core)
-  if @activity * shadow < 1e-9 { return @activity }
+  most = if @rounded_core is some(given) { given.unit.size.powi(-2) } else { F64.infinity() }
+  core = min(pi * @min_distance * @min_distance, room)
+  shadow = core + (1.0 - @factor) * (min(pi * @range * @range, room) - core)
+  if @activity * shadow < 1e-9 { return min(@activity, most) }
   log = (@activity * shadow).log1p()
-  log * (1.0 - log.log1p() / (2.0 + log)) / shadow
+  min(log * (1.0 - log.log1p() / (2.0 + log)) / shadow, most)
 }
 
 type Change = add | remove | move

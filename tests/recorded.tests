@@ -260,9 +260,14 @@ test "a hard minimum holds between rounded points, however crowded" (seed: Int) 
 
 test "with a hard minimum under the unit, a crowd has one point at each multiple" {
   model = Spacing { activity: 1e4, min_distance: 1e-3 }
-  points = pointpatterns.draw_spaced(field(), model, 1, Effort { sweeps: 20 }, unit: 10.0)
+  points = pointpatterns.draw_spaced(field(), model, 1, Effort { sweeps: 60 }, unit: 10.0)
   expect points.count(p => 0.0 < p.x < 100.0 and 0.0 < p.y < 100.0) == 81
   expect close_pairs(points, 10.0) == 0
+}
+
+test "a unit far larger than the region doesn't slow a hard minimum down" {
+  model = Spacing { activity: 0.15, min_distance: 3.0 }
+  expect pointpatterns.draw_spaced(field(), model, 1, Effort { sweeps: 60 }, unit: 1e100).size <= 1
 }
 
 // These keep the tests quick.
