@@ -79,10 +79,11 @@ pub fn record_in(region: Region, map: read DensityMap?, unit: Unit?, place: Poin
   if region.contains(point) and has_weight(map, point) { point } else { none }
 }
 
-pub fn Ground.record(self, place: Point) -> Point? {
+// Draws with no unit are slower unless this is inline, and returns at once.
+pub inline fn Ground.record(self, place: Point) -> Point? {
   claim if @allows(place) { (result is not none) == @allows(rounded(place, @unit)) }
 
-  record_in(@region, @map, @unit, place)
+  if @unit is none { place } else { record_in(@region, @map, @unit, place) }
 }
 
 // Returns the greatest weight in the region.
@@ -113,10 +114,10 @@ pub fn Ground.try_point(self, edit rng: Rng) -> Point? {
 }
 
 // The same, but returns the point as it's recorded.
-pub fn Ground.try_recorded(self, edit rng: Rng) -> Point? {
+pub inline fn Ground.try_recorded(self, edit rng: Rng) -> Point? {
   claim if result is some(point) { @allows(point) and is_rounded(point, @unit) }
 
-  @record(try @try_point(edit rng))
+  if @unit is none { @try_point(edit rng) } else { @record(try @try_point(edit rng)) }
 }
 
 // Tries until a point is recorded. With a unit, that may never happen unless the ground is sifted.

@@ -168,8 +168,12 @@ fn Rules.welcome(self, grid: NeighborGrid, point: Point) -> F64 {
     if distance < @min_distance { welcome = 0.0 } else if distance < @range { welcome *= @factor }
   })
 
-  if @rounded_core is some(core) and welcome > 0.0 and core.forbids(grid, point) { return 0.0 }
   welcome
+}
+
+// This isn't part of `welcome`, so that only changes that would be accepted pay for it.
+inline fn Rules.stays_apart(self, grid: NeighborGrid, place: Point) -> Bool {
+  not (@rounded_core is some(core) and core.forbids(grid, place))
 }
 
 // Estimates the pattern's density, which only sets the size of the cells and of a sweep. The
@@ -205,7 +209,8 @@ fn try_change(
   change = Change.all[rng.below(3)]
   if change is :add {
     added = in_cell(grid, cell, propose(edit rng)) else return
-    if rng.float() * F64(count + 1) < count_if_unhindered * rules.welcome(grid, added) {
+    if rng.float() * F64(count + 1) < count_if_unhindered * rules.welcome(grid, added)
+        and rules.stays_apart(grid, added) {
       grid.cells[cell].push(added)
     }
 
@@ -220,7 +225,7 @@ fn try_change(
   if change is :remove {
     if threshold * count_if_unhindered < F64(count) { return }
   } else if in_cell(grid, cell, propose(edit rng)) is some(moved) {
-    if threshold < rules.welcome(grid, moved) { point = moved }
+    if threshold < rules.welcome(grid, moved) and rules.stays_apart(grid, moved) { point = moved }
   }
 
   grid.cells[cell].push(point)
