@@ -40,6 +40,17 @@ fn main() {
     _ = pointpatterns.test_within_cells(field, million[..1000], Grid.new(field.bounds, 5, 5), 1)
     1000
   })
+
+  time(
+    "fixed count to a unit",
+    () => pointpatterns.draw_exactly_to_unit(field, 1_000_000, 1, 0.1).size,
+  )
+  time("spaced to a unit", () => pointpatterns.draw_spaced(field, shade, 1, unit: 1.0).size)
+  time("test against a map, with a unit", () => {
+    points = pointpatterns.draw_exactly_to_unit(field, 1000, 1, 1.0, slope)
+    _ = pointpatterns.test_pattern(field, points, 1, map: slope, unit: 1.0)
+    points.size
+  })
 }
 
 // Makes a map of a million cells.
