@@ -84,8 +84,8 @@ looking at many distances doesn't add false alarms. `TestOptions` sets the `simu
 - K is a running total, so a scale can reach past the distance at which points interact.
 - Looking both ways doubles the simulations that you need. At a single distance, use at least 39 for
   a level of 0.05.
-- A trend in density counts as clumping, and so can coordinates that were rounded until they coincide.
-  To allow for a trend, see [Uneven ground](#uneven-ground).
+- A trend in density counts as clumping, and rounded coordinates can stand out too. To allow for
+  those, see [Uneven ground](#uneven-ground) and [Recording to a unit](#recording-to-a-unit).
 - To test against another model, or with another curve, pass the curves to `compare_curves`. Values
   only tie if they're equal to the last digit, so a curve of your own mustn't depend on the order of
   the points.
@@ -143,6 +143,41 @@ plain K, and the options and the report are those of `test_pattern`.
 - **Clumps larger than a cell count as ground,** and a trend within a cell counts as clumping. So
   choose cells that are larger than the clumps you're looking for, and choose them before you look.
 
+## Recording to a unit
+If you record points to the nearest metre or pixel, give that `unit`, such as 1 or 0.1. Both
+coordinates of each drawn point are then at the nearest whole multiple of it, counted from 0. Points
+may coincide. A multiple is the number that you'd write, so 3 units of 0.1 are 0.3.
+```stet
+stakes = pointpatterns.draw_exactly_to_unit(plot, 200, seed: 1, unit: 0.1)
+Console.print("the first stake is at {stakes[0].x}, {stakes[0].y}")
+
+report = pointpatterns.test_pattern(plot, stakes, seed: 1, unit: 0.1)
+Console.print("p = {report.p_value}")
+```
+```text
+the first stake is at 39.1, 37.9
+p = 0.166
+```
+
+| Call | With `unit:`, and with or without `map:` |
+|-|-|
+| `draw_independent` | Each point is rounded |
+| `draw_exactly_to_unit(region, count, seed, unit)` | That many rounded points |
+| `draw_clustered` | Offspring are rounded, and parents aren't |
+| `draw_spaced` | Points repel from where they fall, and are then rounded. A hard minimum holds both before and after, so with one they never coincide |
+| `test_pattern` | Each simulation is drawn as by `draw_exactly_to_unit`. Your points are taken to be exactly at their multiples |
+
+A unit is refused unless it's a finite number above 0. So is an observed point with a coordinate that's
+more than a thousandth of the unit from every multiple. `test_within_cells` takes no unit.
+
+- **A point is left out if its nearest multiples are outside the region, or on weight 0.** A fixed
+  count draws it again, and is refused if every point would be left out. The other models just have
+  fewer points. An observed point there is refused, so leave it out too before you test.
+- A multiple gets only the points of the region that are nearest to it. So a row of multiples along a
+  side has half as many as the next.
+- A hard minimum leaves somewhat fewer points with a unit, and far fewer if the unit is so large that
+  they run out of multiples. For the chain's margin, that minimum counts as 3 units longer.
+
 ## Speed
 bench/main.stet gave these times on four cores. Only the two tests use more than one.
 
@@ -172,22 +207,27 @@ Each cluster can cost as much to draw as one that has `mean_offspring` times the
 weight. With 10 offspring and one cell of weight 1,000,000 among cells of weight 1, 330 points took
 48 s. Spaced points, like K, are slower if many thousands crowd into a tiny part of the region.
 
+A unit adds little to these times, unless it's longer than a hard minimum distance. A fixed count is
+also slow in a slanted strip that passes between nearly all of the multiples. One that was a million
+units long and held none took 34 s to refuse.
+
 ## How far it's checked
-**Proved,** for every call that returns:
+**Proved,** for every call that returns, with a unit or without:
 
 | What's proved | Where the proof stops, and tests take over |
 |-|-|
 | Every drawn point is inside its region. In a rectangle it's between the four sides, and in a disc within the radius. In a polygon it's in or on the outline, and not within the holes, going by how many edges a ray from it crosses | The formula for where an edge meets the ray. That tangled outlines and overlapping holes are refused, without which counting edges would mislead |
 | No independent or clustered point is where the map's weight is 0, and the weight at a point is the one that was given for its cell | Which cell a point is in |
-| `draw_exactly` and `draw_exactly_on_map` return as many points as were asked for | How many the other models return |
-| Each clustered point is one draw of the spread away from the parent that it names, and each parent is named | How far such a draw goes, even that it stays within a `:disc`'s radius. That the parent isn't another one within reach |
+| `draw_exactly`, `draw_exactly_on_map` and `draw_exactly_to_unit` return as many points as were asked for | How many the other models return |
+| With a unit, every drawn or simulated point is the rounding of some point. Rounding gives the nearest multiple to 14 digits, for units from 1e-18 to 1e18 and coordinates of up to 1e10 units | The last digits, and other sizes. That an independent or spaced point is rounded from where it fell |
+| Each clustered point was one draw of the spread away from the parent that it names, before any rounding, and each parent is named | How far such a draw goes, even that it stays within a `:disc`'s radius. That the parent isn't another one within reach |
 | `draw_spaced` starts its chain with the sweeps that were asked for, and with the whole margin on all four sides | What the chain does, and that the default effort is enough |
 | In both tests and in `compare_curves`, the rank is exactly the number of curves that are at least as extreme as the observed one, counting itself and every tie. The p-value and `is_significant` follow from it | That patterns which should tie get the same K, as the same points do in another order, or mirrored |
 | `test_pattern` ranks the pattern's K among those of all its simulations. Each has as many points, in the same region and on no weight of 0, measured in the same way | K itself, its correction, and how it counts weights |
 | `test_within_cells` ranks the pattern's K among those of all its simulations. Each has as many points in each cell, in the same region, measured in the same way | That a point moves exactly when its cell has some area in the region |
 | If any curves take turns as the observed one, the share that's called significant is at most the level | That simulations are independent, and spread evenly or as the map says, which makes that share the chance of a false alarm |
 | A report shows the curve that was ranked, and has scales exactly when it's significant | Where the scales lie and which way they point, and the envelope |
-| A test refuses bad input, and gives good input a verdict unless a value of K isn't finite | That K is finite, and that good regions, models, grids and maps are accepted. Whether a map gives any area of the region a weight |
+| A test refuses bad input, and gives good input a verdict unless a value of K isn't finite | That K is finite, and that good regions, models, grids and maps are accepted. Whether a map gives any area of the region a weight. Whether a point is too far from a unit's multiples, and whether a unit leaves any point to draw |
 | `distance_to` agrees with Pythagoras to 13 digits, for distances from 1e-18 to 1e25 | Shorter and longer ones |
 
 **Checked on every call:** no two spaced points are closer than `min_distance`, or than the `range` of
@@ -199,9 +239,9 @@ point is where the map's weight is 0.
 else from outside.
 
 **Only tested,** besides the table's right-hand column:
-- That each model has the right distribution, with a map or without. They're compared with slow
-  textbook samplers and with known formulas.
-- That a pattern looks the same at the border as in the middle, with no map or with equal weights. A
-  small region is compared with a window in a large one.
+- That each model has the right distribution, with a map or a unit or without. They're compared with
+  slow textbook samplers and with known formulas.
+- That a pattern looks the same at the border as in the middle, with no map or with equal weights, and
+  before any rounding. A small region is compared with a window in a large one.
 - That false alarms come as often as the level says, and that real clumping and spacing are found.
 - That a seed repeats its result, and another seed gives another.
