@@ -45,6 +45,12 @@ fn fraction_for(size: F64) -> (F64, F64) {
 
 // Returns a point as it would be recorded: at the nearest multiples of the unit, if there is one.
 pub fn rounded(point: Point, unit: Unit?) -> Point {
+  claim if unit is some(given) {
+    identical(result.x, given.nearest(point.x)) and identical(result.y, given.nearest(point.y))
+  } else {
+    identical(result, point)
+  }
+
   some(given) = unit else return point
   Point { x: given.nearest(point.x), y: given.nearest(point.y) }
 }
