@@ -217,23 +217,27 @@ units long and held none took 34 s to refuse.
 | What's proved | Where the proof stops, and tests take over |
 |-|-|
 | Every drawn point is inside its region. In a rectangle it's between the four sides, and in a disc within the radius. In a polygon it's in or on the outline, and not within the holes, going by how many edges a ray from it crosses | The formula for where an edge meets the ray. That tangled outlines and overlapping holes are refused, without which counting edges would mislead |
-| No independent or clustered point is where the map's weight is 0, and the weight at a point is the one that was given for its cell | Which cell a point is in |
+| No independent or clustered point is where the map's weight is 0, and the weight at a point is the one that was given for its cell | Which cell a point is in. The same goes for every rule here about weights or cells |
 | `draw_exactly`, `draw_exactly_on_map` and `draw_exactly_to_unit` return as many points as were asked for | How many the other models return |
-| With a unit, every drawn or simulated point is the rounding of some point. Rounding gives the nearest multiple to 14 digits, for units from 1e-18 to 1e18 and coordinates of up to 1e10 units | The last digits, and other sizes. That an independent or spaced point is rounded from where it fell |
-| Each clustered point was one draw of the spread away from the parent that it names, before any rounding, and each parent is named | How far such a draw goes, even that it stays within a `:disc`'s radius. That the parent isn't another one within reach |
+| With a unit, every drawn or simulated point has been rounded. Rounding gives the nearest multiple to 14 digits, for units from 1e-18 to 1e18 and coordinates of up to 1e10 units | The last digits, and other sizes. That what was rounded is the place where the point fell, except in clusters |
+| Before any rounding, each clustered point is at an offset from its named parent that the spread could have drawn. Each parent is named by some point | How far the spread reaches, even that it stays within a `:disc`'s radius. That the point didn't come from another parent within reach |
 | `draw_spaced` starts its chain with the sweeps that were asked for, and with the whole margin on all four sides | What the chain does, and that the default effort is enough |
 | In both tests and in `compare_curves`, the rank is exactly the number of curves that are at least as extreme as the observed one, counting itself and every tie. The p-value and `is_significant` follow from it | That patterns which should tie get the same K, as the same points do in another order, or mirrored |
-| `test_pattern` ranks the pattern's K among those of all its simulations. Each has as many points, in the same region and on no weight of 0, measured in the same way | K itself, its correction, and how it counts weights |
-| `test_within_cells` ranks the pattern's K among those of all its simulations. Each has as many points in each cell, in the same region, measured in the same way | That a point moves exactly when its cell has some area in the region |
-| If any curves take turns as the observed one, the share that's called significant is at most the level | That simulations are independent, and spread evenly or as the map says, which makes that share the chance of a false alarm |
+| Both tests rank the pattern's K among those of all their simulations, which have as many points, in the same region, measured in the same way | K itself, its correction, and how it counts weights. With a unit, that the pattern which is measured is your own points, moved to their nearest multiples |
+| In `test_pattern`, no simulated point is on weight 0. In `test_within_cells`, each simulation keeps each cell's count | That `test_within_cells` moves a point exactly when its cell has some area in the region |
+| The ranking is fair: if each curve of a set takes a turn as the observed one, the share of them that's called significant is at most the level | That simulated points are independent, and spread evenly or as the map says. Only then is that share the chance of a false alarm |
 | A report shows the curve that was ranked, and has scales exactly when it's significant | Where the scales lie and which way they point, and the envelope |
-| A test refuses bad input, and gives good input a verdict unless a value of K isn't finite | That K is finite, and that good regions, models, grids and maps are accepted. Whether a map gives any area of the region a weight. Whether a point is too far from a unit's multiples, and whether a unit leaves any point to draw |
+| A test refuses bad input, and gives good input a verdict unless a value of K isn't finite | That K is finite, and that good regions, models, grids and maps are accepted, as are the default distances. Whether a map gives any area of the region a weight. Whether a point is too far from a unit's multiples, and whether a unit leaves any point to draw |
 | `distance_to` agrees with Pythagoras to 13 digits, for distances from 1e-18 to 1e25 | Shorter and longer ones |
 
 **Checked on every call:** no two spaced points are closer than `min_distance`, or than the `range` of
 a repulsion whose `factor` is 0, as `distance_to` measures it. `draw_spaced` would panic rather than
 return such a pair, and the check is proved to miss none. It checks in the same way that no spaced
 point is where the map's weight is 0.
+
+These rules are about numbers as a computer holds them, in which 0.3 - 0.2 is a little under 0.1. So
+they don't say what happens to decimals that are exactly on a slanted border or a line between cells,
+or exactly a given distance apart. REVIEWS.md has cases that go wrong with a unit of 0.1.
 
 **Checked by the compiler:** no call that takes a seed reads a clock, fresh random numbers or anything
 else from outside.
