@@ -69,3 +69,43 @@ These are as README.md, NOTES.md or the ticket says, but could hurt a user.
 
 K in a thin strip or on a spike, a tight packing, and 19 simulations at one distance all behaved as
 NOTES.md says. The owner has settled those.
+
+## 2027-01-08, second review, at b8c71c4
+One more bug was found. The code hasn't changed since the review above, so its findings still stand.
+
+**Tried, with nothing wrong.** All four models put points where an outside calculation said, in 90
+random discs and polygons with holes, on maps, with and without a unit, and at coordinates in the
+millions. With no unit, 300 sweeps gave about the same counts as 10,000 or more, for 12 even models
+and on maps of thin rows and small spots. Stripes in tight packings stayed near README.md's 7%.
+`test_within_cells` raised about as many false alarms as the level, or fewer. Keyholes, repeated
+corners, -0 and rings given twice were measured or refused rightly. A polygon with 2,500 holes and
+100,000 corners, on a map of a million cells, took 18 s and 0.9 GB to draw in. README.md's first
+example and its example of a unit print what it shows.
+
+### Bugs
+**4. With a unit and a hard minimum, small spots or thin rows of a map get far too few spaced points.**
+- Input: the square from (0, 0) to (1000, 1000), and a map over it of 1,000 by 1,000 cells. The weight
+  is 1 where the row and the column are both 20, 70, 120 and so on, and 0 elsewhere. Call `draw_spaced`
+  with `Spacing { activity: 10.0, min_distance: 2.0 }` and `unit: 10.0`, for seeds 0 to 9.
+- Right: 364 points on average. Each of the 400 spots has room for one point, and has it 10 times in
+  11. The spots are 50 apart, and each rounds to its own corner, which has weight 1. So the unit
+  leaves no point out, and brings no pair within the minimum. The same call gave 360 with no unit, 362
+  with a unit of 5, and 362 with a unit of 10 and 3,000 sweeps.
+- Seen: 271 on average (248 to 293), with no warning. README.md's reasons for more sweeps don't
+  apply, since nothing is tightly packed and no spot is within reach of another.
+- With spots at 20, 60, 100 and so on and a unit of 20, it gave 175 where 568 is right. At an activity
+  of 1, it gave 156 where 312 is right.
+- Rows show it too. Take a map of one column and 10,000 rows, with weight 1 in rows 500, 1500 and so
+  on. With activity 10, a minimum of 1 and a unit of 10, it gave 695, and 910 with 10,000 sweeps.
+
+### For the owner to decide
+These follow from what README.md says, but could hurt a user.
+- **One stray point on a very low weight turns "clumped" into "spaced".** In the ticket's plot, clusters
+  were drawn in the left half (parent density 0.004, 10 offspring, deviation 2). Tested against the map
+  `[1, 0.000001]` with 199 simulations, all 20 patterns were clumped. With one more point at (90, 50),
+  all 20 were significant and only `:spaced`. On `[1, 0.001]`, that point took them from 20 clumped to
+  none significant. The stray's pairs swamp the divisor of K, and nothing in the report points to it.
+- **A weak repulsion with a long range takes minutes.** In the ticket's plot, with activity 0.1 and a
+  range of 50, a factor of 0.999 took 56 s for 582 points. A factor of 1, which repels nothing, took
+  152 s for 984 points, and 0.2 s with a range of 5. README.md gives the margin of five ranges, but its
+  times give no hint of this. With `margin: 1.0`, the first took 5 s.
