@@ -1,8 +1,8 @@
 // A user's calls for points that are recorded to a unit.
 
 import pointpatterns {
-  Clusters, DensityMap, Effort, Point, Problem, Region, Report, Repulsion, Side, Spacing,
-  TestOptions,
+  Cell, Clusters, DensityMap, Effort, Grid, Point, Problem, Region, Report, Repulsion, Side,
+  Spacing, TestOptions,
 }
 import random
 import ./samples { at, averages, mean, patchwork, regions, ring }
@@ -398,4 +398,19 @@ test "every call refuses a unit that isn't a finite number above 0" {
     1,
     unit: unit,
   ) fails problem
+}
+
+test "a point on the line at 6.3, over a side of 8.4, is in the cell to its right, or above" {
+  square = Region.rectangle(0.0, 0.0, 8.4, 8.4)
+  bare_right = DensityMap.new(square.bounds, [[1.0, 1.0, 1.0, 0.0]])
+  expect count_at(pointpatterns.draw_exactly_to_unit(square, 1000, 1, 0.1, bare_right), 6.3) == 0.0
+
+  bare_left = DensityMap.new(square.bounds, [[0.0, 0.0, 0.0, 1.0]])
+  (points, unit): (List<Point>, F64?) = ([at(6.3, 1.0), at(7.0, 2.0)], each(0.1, none))
+  expect bare_left.weight_at(at(6.3, 1.0)) == 1.0
+  expect pointpatterns.test_pattern(square, points, 1, brief, bare_left, unit) succeeds
+
+  grid = Grid.new(square.bounds, 4, 4)
+  expect grid.cell_of(at(6.3, 6.3)) == Cell { column: 3, row: 3 }
+  expect grid.cell_of(at(6.2999, 6.2999)) == Cell { column: 2, row: 2 }
 }
