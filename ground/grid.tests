@@ -1,3 +1,4 @@
+import random
 import ../tests/samples { at }
 
 const field = Bounds { left: -20.0, bottom: 7.0, right: -8.0, top: 17.0 }
@@ -24,6 +25,23 @@ test "each line is at the nearest number to its true place" (start: i16, length:
     x = F64(low * count + line * (high - low)) / F64(count)
     expect grid.cell_of(at(x, 0.5)).column == line
     expect grid.cell_of(at(x.nextafter(-1e9), 0.5)).column == line - 1
+  }
+}
+
+test "each line is where the sides, as they're written, put it" (seed: Int) {
+  var rng = random.new(seed)
+  exponent = [-300, -30, -7, -2, -1, 0, 3, 280][rng.below(8)]
+  (count, step) = (rng.between(2, 40), rng.between(1, Int(10).pow(rng.between(1, 12))))
+
+  // The first kind of start puts a line at 0.
+  start = [-step * rng.below(count), rng.between(-999, 999), rng.below(1 << 46)][rng.below(3)]
+  lines = List.filled_by(count + 1, i => F64.from_decimal(start + i * step, exponent))
+  (low, high) = (lines[0], lines[count])
+  grid = Grid.new(Bounds { left: low, bottom: low, right: high, top: high }, count, count)
+  for i in 1..count {
+    (on, before) = (lines[i], lines[i].nextafter(low))
+    expect grid.cell_of(at(on, before)) == Cell { column: i, row: i - 1 }
+    expect grid.cell_of(at(before, on)) == Cell { column: i - 1, row: i }
   }
 }
 
