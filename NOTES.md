@@ -1,11 +1,7 @@
 # Notes
 
 ## Open questions about the spec
-- **What if rounding to a unit would break one of the rules below?** The ticket doesn't say, so the
-  rule is kept. A point whose nearest multiples are outside the region, or on weight 0, is left out,
-  and an observed one is refused. A hard minimum distance holds between the rounded points too.
-- **Is a row of multiples on the border meant to be thinner than the rest?** The ticket's first case
-  says so. So rule 4 is taken to be about where points fall, before they're rounded.
+None.
 
 ## Rules that must always hold
 These hold with a map, a grid or a unit too.
@@ -27,7 +23,8 @@ These hold with a map, a grid or a unit too.
 
 ## Other rules
 - A point on a line between cells belongs to the cell to its right, or above. On or beyond a grid's
-  sides, the nearest cell holds. A line is at the number that's nearest to its true place.
+  sides, the nearest cell holds. A line is at the number that's nearest to where the sides put it,
+  taking each side as the decimal that it prints as.
 - A grid is refused if it has no cells or doesn't cover the region's bounds. So is a map, and also if
   its rows are ragged, a weight is negative or not finite, or no area of the region has any weight.
 - A cell's part of the region has no area if it's no thicker than rounding. So a map with weight only

@@ -104,7 +104,8 @@ Bad input, such as a point outside the region, fails with a `Problem` that says 
 ## Uneven ground
 A `Grid` is an upright rectangle cut into equal columns and equal rows. A `DensityMap` is a grid with
 a weight for each cell, given as rows, **bottom row first**. Either has to cover the region's bounds.
-A point on a line between cells belongs to the cell to its right, or above. On or beyond the grid's
+A point on a line between cells belongs to the cell to its right, or above. The lines are where the
+sides put them as you wrote them, so four columns from 0 to 8.4 have one at 6.3. On or beyond the grid's
 sides, the nearest cell holds. `grid.cell_of(point)` and `map.weight_at(point)` look a point up.
 ```stet
 soil = DensityMap.new(plot.bounds, [[1.0, 4.0], [0.0, 2.0]])

@@ -1,6 +1,6 @@
 // An upright rectangle, cut into equal columns and equal rows.
 
-import math
+import big { Integer }
 import ../geometry/point { Bounds, Point }
 import ../problem { Problem, check_finite }
 
@@ -55,16 +55,34 @@ fn Axis.new(low: F64, high: F64, count: Int) -> Axis fails Problem {
     fail :grid_too_large
   }
 
-  Axis { lines: List.filled_by(count - 1, i => line_at(low, high, i + 1, count)) }
+  Axis { lines: lines_between(low, high, count) }
 }
 
-// Returns the number that's nearest to the line's true place. With plain arithmetic, a point at 0.3
-// could fall to the left of the line at 0.3.
-fn line_at(low: F64, high: F64, line: Int, count: Int) -> F64 {
-  (before, after, all) = (F64(line), F64(count - line), F64(count))
-  rough = math.exact_dot([low, high], [after, before]) / all
-  rough + math.exact_dot([low, high, rough], [after, before, -all]) / all
+// Returns the numbers that are nearest to the lines' true places. The sides are taken as they're
+// written, since a computer's 8.4 is a little more than that, and would put a line beyond 6.3.
+fn lines_between(low: F64, high: F64, count: Int) -> List<F64> {
+  places = max(decimal_places(low), decimal_places(high))
+  (first, last) = (without_point(low, places), without_point(high, places))
+
+  (start, step) = (first.mul_int(count), last.sub(first))
+  divisor = power_of_ten(places).mul_int(count)
+  List.filled_by(count - 1, i => {
+    line = start.add(step.mul_int(i + 1)).divide_to_float(divisor)
+    line else panic("a line is between the sides")
+  })
 }
+
+fn decimal_places(side: F64) -> Size { max(0, -as_written(side).1) }
+
+// Returns a side's digits, up to that many places after the point.
+fn without_point(side: F64, places: Size) -> Integer {
+  (digits, exponent) = as_written(side)
+  power_of_ten(places + exponent).mul_int(digits)
+}
+
+fn as_written(side: F64) -> (Int, Int) { side.decimal_digits() else panic("a side is finite") }
+
+fn power_of_ten(exponent: Size) -> Integer { Integer.from_int(10).pow(exponent) }
 
 fn Axis.part_of(self, position: F64) -> Size { @lines.partition_point(line => line <= position) }
 
