@@ -1,6 +1,8 @@
 // The distance between two recorded points is that between their exact multiples.
 
-import pointpatterns { Point, Region, Spacing }
+import pointpatterns { Effort, Point, Region, Repulsion, Spacing }
+import random { Rng }
+import ./samples { at }
 
 fn square_of(side: F64) -> Region { Region.rectangle(0.0, 0.0, side, side) }
 
@@ -29,4 +31,52 @@ test "with a minimum just over the unit, no two points are side by side" {
   model = Spacing { ..crowd, min_distance: 0.1001 }
   expect least_square_in_tenths(pointpatterns.draw_spaced(square_of(2.0), model, 0, unit: 0.1))
     == 2.0
+}
+
+// A way to lay whole numbers on the ground: each is a count of units, from `start` units.
+type Survey { unit: F64, start: F64 }
+
+// With these, a computer's subtraction and its distances are exact.
+const whole_numbers = Survey { unit: 1.0, start: 0.0 }
+
+fn any_survey(furthest: Int, edit rng: Rng) -> Survey {
+  units = [0.1, 0.01, 0.7, 0.3048, 1.0 / 3.0, 1e-5, 12.3]
+  Survey { unit: units[rng.below(units.size)], start: F64(rng.between(-furthest, furthest)) }
+}
+
+fn Survey.place(self, count: F64) -> F64 { (@start + count) * @unit }
+
+fn Survey.count(self, position: F64) -> F64 { (position / @unit).round() - @start }
+
+fn Survey.square(self, low: F64, high: F64) -> Region {
+  Region.rectangle(@place(low), @place(low), @place(high), @place(high))
+}
+
+// Returns spaced points as counts of units, for a hard minimum of so many units.
+fn Survey.spaced(self, side: F64, hard: F64, is_range: Bool, seed: Int) -> List<Point> {
+  (activity, distance) = (2.0 / (@unit * @unit), hard * @unit)
+  model = if is_range {
+    Spacing { activity, repulsion: Repulsion { range: distance, factor: 0.0 } }
+  } else {
+    Spacing { activity, min_distance: distance }
+  }
+
+  pointpatterns.draw_spaced(
+    @square(0.25, side),
+    model,
+    seed,
+    Effort { sweeps: 5, margin: 0.0 },
+    unit: @unit,
+  )
+    .map(point => at(@count(point.x), @count(point.y)))
+    .sorted_by(point => (point.x, point.y))
+}
+
+test "a spaced pattern is the same in any unit and at any place as in whole numbers" (seed: Int) {
+  var rng = random.new(seed)
+  survey = any_survey(1000, edit rng)
+  (side, is_range) = (12.0 + rng.float(), rng.chance(0.5))
+  hard = F64(rng.between(1, 3)).hypot(F64(rng.below(3)))
+  expect survey.spaced(side, hard, is_range, seed)
+    == whole_numbers.spaced(side, hard, is_range, seed)
 }
