@@ -20,6 +20,8 @@ These hold with a map, a grid or a unit too.
 8. No point that I get back ever lies where the map's weight is 0. A hidden parent may.
 9. With a unit, every coordinate of every point that I get back is a whole multiple of it, as nearly
    as a computer's numbers allow. A hidden parent isn't rounded.
+10. With a unit, the distance between two recorded points depends only on how many units apart they
+    are along each axis, never on where they lie.
 
 ## Other rules
 - A point on a line between cells belongs to the cell to its right, or above. On or beyond a grid's
@@ -73,6 +75,7 @@ These hold with a map, a grid or a unit too.
   it, so 3 units of 0.1 are 0.3. One that's beyond the region only in its last digit is still outside.
 - A point that a unit leaves out is drawn again if the count is fixed, as it is in a test's
   simulations. Such a call is refused if every point would be left out. Other models just have fewer.
-- With a unit, spaced points repel from where they fall. With a hard minimum, they never coincide.
+- With a unit, spaced points repel from where they fall. A hard minimum holds there, and between
+  their exact multiples too, so with one they never coincide.
 - A test with a unit takes each observed point to be at its nearest multiples, and refuses one that's
   over a thousandth of the unit from them. Its simulations are recorded as drawn points are.

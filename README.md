@@ -171,6 +171,9 @@ p = 0.166
 A unit is refused unless it's a finite number above 0. So is an observed point with a coordinate that's
 more than a thousandth of the unit from every multiple. `test_within_cells` takes no unit.
 
+- **The distance between two recorded points is that between their exact multiples.** So 0.2 and 0.3
+  keep a hard minimum of 0.1, though `distance_to` puts them a little closer. A minimum that misses
+  such a distance by no more than **1e-12 of itself** counts as equal to it, as `3.0 * 0.1` does to 0.3.
 - **A point is left out if its nearest multiples are outside the region, or on weight 0.** A fixed
   count draws it again, and is refused if every point would be left out. The other models just have
   fewer points. An observed point there is refused, so leave it out too before you test.
@@ -232,9 +235,9 @@ units long and held none took 34 s to refuse.
 | `distance_to` agrees with Pythagoras to 13 digits, for distances from 1e-18 to 1e25 | Shorter and longer ones |
 
 **Checked on every call:** no two spaced points are closer than `min_distance`, or than the `range` of
-a repulsion whose `factor` is 0, as `distance_to` measures it. `draw_spaced` would panic rather than
-return such a pair, and the check is proved to miss none. It checks in the same way that no spaced
-point is where the map's weight is 0.
+a repulsion whose `factor` is 0. That's as `distance_to` measures it, or with a unit, between their
+multiples. `draw_spaced` would panic rather than return such a pair, and the check is proved to miss
+none. It checks in the same way that no spaced point is where the map's weight is 0.
 
 These rules are about numbers as a computer holds them, in which 0.3 - 0.2 is a little under 0.1. So
 they don't say what happens to decimals that are exactly on a slanted border or a line between cells,

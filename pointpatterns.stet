@@ -11,7 +11,7 @@ import ./analysis/verdict
 import ./geometry/point
 import ./geometry/region
 import ./geometry/unit {
-  all_rounded, check_multiples, is_off_unit, is_rounded, is_usable_unit, unit_of,
+  all_rounded, are_closer, check_multiples, is_off_unit, is_rounded, is_usable_unit, unit_of,
 }
 import ./ground/density_map
 import ./ground/grid as cells
@@ -155,7 +155,7 @@ pub fn draw_clustered(
 
 // Draws points that discourage close neighbors. Points beyond the border push on those inside it.
 // A map multiplies the activity, beyond the border too. With a unit, a hard minimum distance holds
-// both before and after rounding.
+// both before rounding and between the exact multiples.
 // The result isn't in a random order, so shuffle it before you take a part of it.
 pub fn draw_spaced(
   region: Region,
@@ -171,7 +171,9 @@ pub fn draw_spaced(
 
   claim if succeeds {
     every i in 0..result.size {
-      every j in 0..i { not (result[i].distance_to(result[j]) < model.min_distance) }
+      every j in 0..i {
+        not are_closer(result[i], result[j], model.min_distance, unit_of(unit))
+      }
     }
   }
 
@@ -182,7 +184,9 @@ pub fn draw_spaced(
   // A factor of 0 makes the repulsion's range a hard minimum too.
   claim if succeeds and model.repulsion is some(repulsion) and repulsion.factor == 0.0 {
     every i in 0..result.size {
-      every j in 0..i { not (result[i].distance_to(result[j]) < repulsion.range) }
+      every j in 0..i {
+        not are_closer(result[i], result[j], repulsion.range, unit_of(unit))
+      }
     }
   }
 

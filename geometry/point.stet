@@ -6,7 +6,7 @@ import ../problem { Problem, check_finite }
 
 pub data Point { x: F64, y: F64 }
 
-// Returns the straight-line distance. Every distance between points in the package is this one.
+// Returns the straight-line distance. Points that are recorded to a unit have `Unit.distance`.
 pub fn Point.distance_to(self, other: Point) -> F64 {
   // This is Pythagoras, to within rounding, for offsets whose squares the prover can follow.
   spec dx = @x - other.x

@@ -7,12 +7,17 @@ import ./point { Bounds, Point }
 // of 0.1 come out as 0.3, where a plain product would give 0.30000000000000004.
 pub type Unit { pub readonly size: F64, numerator: F64, denominator: F64 }
   claim 1.0 <= @denominator <= greatest_exact_power and @numerator / @denominator == @size
+  claim @size > 0.0
 
 // Whole numbers below this are held exactly.
 const exact_limit = F64(1 << 53)
 
 // This is the last power of ten that's held exactly.
 const greatest_exact_power = 1e22
+
+// A length counts as equal to a distance between recorded points if it misses it by no more than
+// this share of itself. That takes in 3 * 0.1 for 0.3, or a sum of thousands of steps.
+const last_digits = 1e-12
 
 // Returns the unit that a caller asked for, if any.
 pub fn unit_of(size: F64?) -> Unit? fails Problem {
@@ -69,6 +74,8 @@ pub fn Unit.nearest(self, position: F64) -> F64 {
       and (result - position).abs() <= 0.501 * @size
   }
 
+  claim identical(result, position) or (result - position).abs() <= @size
+
   // Adding 0 turns -0 into 0.
   multiple = @times((position / @size).round()) + 0.0
 
@@ -78,8 +85,33 @@ pub fn Unit.nearest(self, position: F64) -> F64 {
   if (multiple - position).abs() <= @size { multiple } else { position }
 }
 
-// Returns observed points at the very numbers that simulated ones get. Otherwise, a pair that's a
-// whole number of units apart could count at one distance for them, and at the next for those.
+// Returns the distance between the exact multiples of two recorded points. A subtraction's last
+// digits depend on where the points lie, and rounding each offset to the unit takes that away.
+pub fn Unit.distance(self, a: Point, b: Point) -> F64 {
+  Point { x: @nearest(a.x - b.x), y: @nearest(a.y - b.y) }.distance_to(Point { x: 0.0, y: 0.0 })
+}
+
+// Whether two recorded points break a minimum distance.
+pub fn are_closer(a: Point, b: Point, minimum: F64, unit: Unit?) -> Bool {
+  claim if unit is some(given) {
+    if result { given.distance(a, b) < minimum }
+  } else {
+    result == (a.distance_to(b) < minimum)
+  }
+
+  // The allowance for last digits never lets in a pair that's short by more.
+  claim if unit is some(given)
+      and 1e-18 <= minimum <= 1e18
+      and given.distance(a, b) <= 0.999999999998 * minimum {
+    result
+  }
+
+  some(given) = unit else return a.distance_to(b) < minimum
+  given.distance(a, b) < minimum * (1.0 - last_digits)
+}
+
+// Returns observed points at the very numbers that simulated ones get. Otherwise, one that's on a
+// border or a map's line could be on one side of it for them, and on the other for those.
 pub fn all_rounded(points: [Point], unit: Unit?) -> List<Point> {
   claim result.size == points.size
   claim if unit is none { identical(result[..], points) }
@@ -147,6 +179,10 @@ fn Unit.times(self, count: F64) -> F64 {
   product = count * @numerator
   proof fraction_is_close(@numerator, @denominator, count)
   if product.abs() < exact_limit { product / @denominator } else { count * @size }
+}
+
+pub proof fn closer_than_any_longer(a: Point, b: Point, shorter: F64, longer: F64, unit: Unit?) {
+  claim if shorter <= longer and are_closer(a, b, shorter, unit) { are_closer(a, b, longer, unit) }
 }
 
 proof fn fraction_is_close(top: F64, bottom: F64, count: F64) {

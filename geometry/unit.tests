@@ -48,3 +48,26 @@ test "a unit is checked" {
   expect unit_of(each(0.0, -0.0, -1.0)) fails :not_positive("unit")
   expect unit_of(each(F64.infinity(), -F64.infinity(), F64.nan())) fails :not_finite("unit")
 }
+
+test "a distance depends only on how many units apart two points are" (
+  start: (i32, i32),
+  across: i16,
+  up: i16,
+) {
+  unit = sized(each(0.1, 0.3048, 1.0 / 3.0, 3.0 * 0.1, 1e-9, 250.0))
+  (x, y) = (F64(start.0), F64(start.1))
+  a = rounded(at(x * unit.size, y * unit.size), unit)
+  b = rounded(at((x + F64(across)) * unit.size, (y + F64(up)) * unit.size), unit)
+  offset = rounded(at(F64(across) * unit.size, F64(up) * unit.size), unit)
+  expect unit.distance(a, b) == unit.distance(at(0.0, 0.0), offset)
+
+  exact = F64(across).hypot(F64(up)) * unit.size
+  expect unit.distance(a, b).is_near(exact, 1e-15 * exact)
+}
+
+test "a minimum that misses a distance by under 1e-12 of itself is equal to it" {
+  (a, b) = (at(10.3, 50.0), at(10.6, 50.0))
+  expect not are_closer(a, b, each(0.3, 3.0 * 0.1, 0.3 * (1.0 + 0.9e-12)), sized(0.1))
+  expect are_closer(a, b, 0.3 * (1.0 + 1.1e-12), sized(0.1))
+  expect are_closer(a, a, 5e-324, sized(0.1))
+}

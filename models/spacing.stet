@@ -7,9 +7,9 @@ import random { Rng }
 import ../geometry/neighbors { NeighborGrid }
 import ../geometry/point { Bounds, Point, check_bounds, random_in_bounds }
 import ../geometry/region { Region }
-import ../geometry/separation { Direction, are_apart, check_apart, position }
+import ../geometry/separation { Direction, are_apart, check_apart, position, shorter_is_kept }
 import ../geometry/trapezoid { Trapezoid }
-import ../geometry/unit { Unit, is_rounded, rounded }
+import ../geometry/unit { Unit, are_closer, is_rounded, rounded }
 import ../ground/density_map { DensityMap, plots_in }
 import ../ground/ground { has_weight, record_in }
 import ../ground/mosaic { Mosaic, Tile }
@@ -39,7 +39,11 @@ pub fn draw(
   effort: Effort,
   edit rng: Rng,
 ) -> List<Point> fails Problem {
-  claim if succeeds { are_apart(result, hard_distance(model)) }
+  claim if succeeds { are_apart(result, model.min_distance, unit) }
+  claim if succeeds and model.repulsion is some(repulsion) and repulsion.factor == 0.0 {
+    are_apart(result, repulsion.range, unit)
+  }
+
   claim if succeeds {
     every point in result { region.contains(point) and has_weight(map, point) }
   }
@@ -58,12 +62,14 @@ pub fn draw(
   // The check is quickest along the region's longer side.
   direction: Direction = if region.bounds.width() >= region.bounds.height() { :across } else { :up }
   points.sort_with((a, b) => position(a, direction) < position(b, direction))
-  if not check_apart(points, direction, hard_distance(model)) {
+  if not check_apart(points, direction, hard_distance(model), unit) {
     panic("the chain let two points come closer than the minimum distance")
   }
 
   if not points.all(point => has_weight(map, point)) { panic("the chain put a point on weight 0") }
 
+  proof shorter_is_kept(points, model.min_distance, hard_distance(model), unit)
+  proof shorter_is_kept(points, model.repulsion?.range else 0.0, hard_distance(model), unit)
   points
 }
 
@@ -132,7 +138,7 @@ fn RoundedCore.forbids(self, grid: NeighborGrid, place: Point) -> Bool {
   point = rounded(place, @unit)
   var is_forbidden = false
   grid.each_neighbor(place, @reach(), (_, cell, index) => {
-    if point.distance_to(rounded(grid.cells[cell][index], @unit)) < @distance {
+    if are_closer(point, rounded(grid.cells[cell][index], @unit), @distance, @unit) {
       is_forbidden = true
     }
   })

@@ -255,7 +255,11 @@ test "a hard minimum holds between rounded points, however crowded" (seed: Int) 
 
   points =
     pointpatterns.draw_spaced(region, model, seed, Effort { sweeps: 1, margin: 0.2 }, map, unit)
-  expect close_pairs(points, hard) == 0 and points == recorded(points, region, map, unit)
+  expect points == recorded(points, region, map, unit)
+
+  // In whole tenths, a pair at exactly the minimum is measured exactly.
+  tenths = points.map(point => by_hand(at(10.0 * point.x, 10.0 * point.y), 1.0))
+  expect close_pairs(tenths, (10.0 * hard).round()) == 0
 }
 
 test "with a hard minimum under the unit, a crowd has one point at each multiple" {
