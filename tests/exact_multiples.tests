@@ -1,6 +1,6 @@
 // The distance between two recorded points is that between their exact multiples.
 
-import pointpatterns { Effort, Point, Region, Repulsion, Spacing }
+import pointpatterns { Effort, Point, Region, Repulsion, Spacing, TestOptions }
 import random { Rng }
 import ./samples { at }
 
@@ -31,6 +31,22 @@ test "with a minimum just over the unit, no two points are side by side" {
   model = Spacing { ..crowd, min_distance: 0.1001 }
   expect least_square_in_tenths(pointpatterns.draw_spaced(square_of(2.0), model, 0, unit: 0.1))
     == 2.0
+}
+
+fn k_in_tenths(region: Region, a: Point, b: Point, distance: F64) -> F64 {
+  options = TestOptions { simulations: 19, distances: [distance] }
+  pointpatterns.test_pattern(region, [a, b], 1, options, unit: 0.1).steps[0].observed
+}
+
+test "with a unit of 0.1, a neighbor at exactly the distance counts, and no further one does" {
+  plot = square_of(100.0)
+  expect k_in_tenths(plot, at(10.0, 50.0), at(10.3, 50.0), 0.29) == 0.0
+  expect k_in_tenths(plot, at(10.0, 50.0), at(10.3, 50.0), 0.3) == 10_000.0
+  expect k_in_tenths(plot, at(10.1, 50.3), at(10.4, 50.7), 0.5) == 10_000.0
+  expect k_in_tenths(plot, at(10.0, 50.0), at(10.3, 50.1), 0.3) == 0.0
+
+  far = Region.rectangle(500_000.0, 4_649_776.0, 500_100.0, 4_649_876.0)
+  expect k_in_tenths(far, at(500_010.0, 4_649_800.1), at(500_010.0, 4_649_800.4), 0.3) == 10_000.0
 }
 
 // A way to lay whole numbers on the ground: each is a count of units, from `start` units.
