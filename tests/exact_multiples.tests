@@ -1,6 +1,6 @@
 // The distance between two recorded points is that between their exact multiples.
 
-import pointpatterns { Effort, Point, Region, Repulsion, Spacing, TestOptions }
+import pointpatterns { DensityMap, Effort, Point, Region, Report, Repulsion, Spacing, TestOptions }
 import random { Rng }
 import ./samples { at }
 
@@ -95,4 +95,33 @@ test "a spaced pattern is the same in any unit and at any place as in whole numb
   hard = F64(rng.between(1, 3)).hypot(F64(rng.below(3)))
   expect survey.spaced(side, hard, is_range, seed)
     == whole_numbers.spaced(side, hard, is_range, seed)
+}
+
+// Tests points that are given as counts of units, at every distance up to 5 that a pair can have.
+fn Survey.tested(self, counts: [Point], has_map: Bool, seed: Int) -> Report {
+  region = @square(-0.25, 12.25)
+  map: DensityMap? = if has_map { DensityMap.new(region.bounds, [[1.0, 3.0, 2.0]]) } else { none }
+  distances = List.filled_by(26, square => F64(square).sqrt() * @unit)
+  points = counts.map(count => at(@place(count.x), @place(count.y)))
+  pointpatterns.test_pattern(
+    region,
+    points,
+    seed,
+    TestOptions { simulations: 19, distances },
+    map,
+    @unit,
+  )
+}
+
+// The envelope comes from the simulations, so it shows how their pairs were measured.
+test "a test's curves are the same in any unit and at any place as in whole numbers" (seed: Int) {
+  var rng = random.new(seed)
+  (survey, has_map) = (any_survey(1000, edit rng), rng.chance(0.5))
+  counts = List.filled_by(12, _ => at(F64(rng.below(13)), F64(rng.below(13))))
+  exact = whole_numbers.tested(counts, has_map, seed)
+  for i, step in survey.tested(counts, has_map, seed).steps {
+    expect (step.observed / survey.unit.powi(2)).is_near(exact.steps[i].observed, 1e-6)
+    expect (step.low / survey.unit.powi(2)).is_near(exact.steps[i].low, 1e-6)
+    expect (step.high / survey.unit.powi(2)).is_near(exact.steps[i].high, 1e-6)
+  }
 }
