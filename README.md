@@ -169,11 +169,13 @@ p = 0.166
 | `test_pattern` | Each simulation is drawn as by `draw_exactly_to_unit`. Your points are taken to be exactly at their multiples |
 
 A unit is refused unless it's a finite number above 0. So is an observed point with a coordinate that's
-more than a thousandth of the unit from every multiple. `test_within_cells` takes no unit.
+more than a thousandth of the unit from every multiple. `test_within_cells` and `ripley_k` take no
+unit, so for K between exact multiples, read a report's `steps`.
 
 - **The distance between two recorded points is that between their exact multiples.** So 0.2 and 0.3
-  keep a hard minimum of 0.1, though `distance_to` puts them a little closer. A minimum that misses
-  such a distance by no more than **1e-12 of itself** counts as equal to it, as `3.0 * 0.1` does to 0.3.
+  keep a hard minimum of 0.1, though `distance_to` puts them a little closer. A test measures your
+  pairs and its simulations' in the same way. A minimum or a tested distance that misses such a
+  distance by no more than **1e-12 of itself** counts as equal to it, as `3.0 * 0.1` does to 0.3.
 - **A point is left out if its nearest multiples are outside the region, or on weight 0.** A fixed
   count draws it again, and is refused if every point would be left out. The other models just have
   fewer points. An observed point there is refused, so leave it out too before you test.

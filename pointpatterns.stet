@@ -255,7 +255,7 @@ pub fn test_pattern(
     sifted is some(ground)
       and verdict.is_ranked(
         result,
-        ripley.curve(region, tested, tested_at, map),
+        ripley.curve(region, tested, tested_at, map, unit_of(unit)),
         chance_curves(ground, points.size, tested_at, seed, options.simulations),
         options.level,
         options.side,
@@ -265,7 +265,7 @@ pub fn test_pattern(
   // Every simulation whose K equals the pattern's counts against significance.
   claim if succeeds
       and sifted is some(ground)
-      and ripley.curve(region, tested, tested_at, map) returns own {
+      and ripley.curve(region, tested, tested_at, map, unit_of(unit)) returns own {
     result.rank
       >= 1 + chance_curves(ground, points.size, tested_at, seed, options.simulations)
         .count(curve => identical(curve, own))
@@ -273,7 +273,11 @@ pub fn test_pattern(
 
   claim if succeeds { result.simulations == options.simulations }
   claim if succeeds {
-    verdict.is_explained(result, tested_at, ripley.curve(region, tested, tested_at, map))
+    verdict.is_explained(
+      result,
+      tested_at,
+      ripley.curve(region, tested, tested_at, map, unit_of(unit)),
+    )
   }
 
   // Bad input gets no verdict, and good input gets one unless a value of K isn't finite.
@@ -292,7 +296,11 @@ pub fn test_pattern(
   checked_unit = unit_of(unit)
   check_multiples(points, checked_unit)
   distances = options.distances else default_distances(region, points.size)
-  observed = ripley_k(region, all_rounded(points, checked_unit), distances, map)
+  recorded = all_rounded(points, checked_unit)
+  check_map(region, map)
+  ripley.check_pattern(region, recorded, map)
+  ripley.check_distances(distances)
+  observed = ripley.curve(region, recorded, distances, map, checked_unit)
   ground = Ground.sifted(region, map, checked_unit) else fail :unit_too_coarse
   simulated = chance_curves(ground, points.size, distances, seed, options.simulations)
   compare_curves(distances, observed, simulated, options.level, options.side)

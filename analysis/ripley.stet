@@ -2,8 +2,9 @@
 
 import math { ExactSum, pi }
 import ../geometry/neighbors { NeighborGrid }
-import ../geometry/point { Point }
+import ../geometry/point { Point, Slack }
 import ../geometry/region { Region, border_near }
+import ../geometry/unit { Unit, longest_within }
 import ../ground/density_map { DensityMap }
 import ../ground/ground { has_weight }
 import ../problem { Problem, check_not_negative }
@@ -32,22 +33,22 @@ pub fn curve(
   points: [Point],
   distances: [F64],
   map: DensityMap? = none,
+  unit: Unit? = none,
 ) -> List<F64> {
   require points.size >= 2, distances.size >= 1
   claim result.size == distances.size
 
-  reach = distances[distances.size - 1]
-  var grid = NeighborGrid.new(region.bounds, F64(points.size), reach / 2.0)
+  ruler = Ruler.new(region, distances, unit)
+  var grid = NeighborGrid.new(region.bounds, F64(points.size), ruler.reach / 2.0)
   for point in points { grid.cells[grid.cell_of(point)].push(point) }
-  if map is some(given) { return curve_on_map(region, given, grid, distances) }
+  if map is some(given) { return curve_on_map(region, given, grid, ruler) }
 
   // Each pair is added at the first distance that takes it in.
   var added = List.filled(distances.size, i128(0))
   for cell in grid.cells {
     for center in cell {
-      border = border_near(region, center, reach)
-      grid.each_distance(center, reach, distance => {
-        step = distances.partition_point(limit => limit < distance)
+      border = border_near(region, center, ruler.reach)
+      ruler.each_neighbor(grid, center, (distance, step, _, _) => {
         added[step] += weight_of(border.share_inside(distance))
       })
 
@@ -65,27 +66,59 @@ pub fn curve(
   values
 }
 
+// Measures pairs. `limits` has the longest distance that counts at each step, and no pair that
+// counts is further apart than `reach`, even by `distance_to`.
+type Ruler { limits: List<F64>, reach: F64, unit: Unit? }
+
+fn Ruler.new(region: Region, distances: [F64], unit: Unit?) -> Ruler {
+  claim result.limits.size == distances.size
+
+  limits = distances.map(distance => longest_within(distance, unit))
+  slack = Slack.new(region.bounds)
+  play = if unit is none { 0.0 } else { slack.across + slack.up }
+  Ruler { reach: limits[limits.size - 1] + play, limits, unit }
+}
+
+// Calls `visit` with each neighbor's distance, the first step that takes it in, and its cell and
+// its index there.
+inline fn Ruler.each_neighbor(
+  self,
+  grid: NeighborGrid,
+  center: Point,
+  visit: fn(F64, Int, Int, Int),
+) {
+  // K with no unit is 5% slower if the two share a loop.
+  some(unit) = @unit else {
+    grid.each_neighbor(center, @reach, (distance, cell, index) => {
+      visit(distance, @step_of(distance), cell, index)
+    })
+
+    return
+  }
+
+  grid.each_neighbor(center, @reach, (_, cell, index) => {
+    distance = unit.distance(center, grid.cells[cell][index])
+    step = @step_of(distance)
+    if step < @limits.size { visit(distance, step, cell, index) }
+  })
+}
+
+fn Ruler.step_of(self, distance: F64) -> Size { @limits.partition_point(limit => limit < distance) }
+
 // Each pair counts the product of its two points' masses. All of the sums are exact, so the order
 // of the points changes no digit, and patterns with every pair in reach and clear of the border
 // tie. Whole parts wouldn't do here, since one pair may count far less than 2^-40 of another.
-fn curve_on_map(
-  region: Region,
-  map: DensityMap,
-  grid: NeighborGrid,
-  distances: [F64],
-) -> List<F64> {
-  claim result.size == distances.size
+fn curve_on_map(region: Region, map: DensityMap, grid: NeighborGrid, ruler: Ruler) -> List<F64> {
+  claim result.size == ruler.limits.size
 
-  reach = distances[distances.size - 1]
   masses = masses_of(grid, map)
-  var added = List.filled(distances.size, ExactSum.new())
+  var added = List.filled(ruler.limits.size, ExactSum.new())
   for own_cell, centers in grid.cells {
     for own_index, center in centers {
       mass = masses[own_cell][own_index]
-      border = border_near(region, center, reach)
-      grid.each_neighbor(center, reach, (distance, cell, index) => {
+      border = border_near(region, center, ruler.reach)
+      ruler.each_neighbor(grid, center, (distance, step, cell, index) => {
         if cell == own_cell and index == own_index { return }
-        step = distances.partition_point(limit => limit < distance)
         correction = F64(weight_of(border.share_inside(distance))) / parts_per_neighbor
         added[step].add_product(correction * mass, masses[cell][index])
       })

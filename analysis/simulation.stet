@@ -24,12 +24,24 @@ pub fn chance_curves(
   claim every i, curve in result {
     identical(
       curve,
-      ripley.curve(ground.region, chance_pattern(ground, count, seed, i), distances, ground.map),
+      ripley.curve(
+        ground.region,
+        chance_pattern(ground, count, seed, i),
+        distances,
+        ground.map,
+        ground.unit,
+      ),
     )
   }
 
   parallel.filled_by(simulations, i => {
-    ripley.curve(ground.region, chance_pattern(ground, count, seed, i), distances, ground.map)
+    ripley.curve(
+      ground.region,
+      chance_pattern(ground, count, seed, i),
+      distances,
+      ground.map,
+      ground.unit,
+    )
   })
 }
 

@@ -54,6 +54,9 @@ pub inline fn Border.share_inside(self, radius: F64) -> F64 {
 fn RoundBorder.share_inside(self, radius: F64) -> F64 {
   if radius == 0.0 or @offset + radius <= @radius { return 1.0 }
 
+  // With a unit, the last digits of a distance from the center to the rim may be over the radius.
+  if @offset == 0.0 and radius <= @radius * (1.0 + 4.0 * F64.epsilon()) { return 1.0 }
+
   // This is the law of cosines. It divides first, since a product of tiny lengths rounds to 0.
   cosine = ((@offset - @radius) / radius * (@offset + @radius) + radius) / (2.0 * @offset)
   cosine.clamp(-1.0, 1.0).acos() / pi

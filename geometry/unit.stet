@@ -110,6 +110,11 @@ pub fn are_closer(a: Point, b: Point, minimum: F64, unit: Unit?) -> Bool {
   given.distance(a, b) < minimum * (1.0 - last_digits)
 }
 
+// Returns the longest distance between recorded points that counts as within a tested one.
+pub fn longest_within(distance: F64, unit: Unit?) -> F64 {
+  if unit is none { distance } else { distance * (1.0 + last_digits) }
+}
+
 // Returns observed points at the very numbers that simulated ones get. Otherwise, one that's on a
 // border or a map's line could be on one side of it for them, and on the other for those.
 pub fn all_rounded(points: [Point], unit: Unit?) -> List<Point> {

@@ -49,6 +49,21 @@ test "with a unit of 0.1, a neighbor at exactly the distance counts, and no furt
   expect k_in_tenths(far, at(500_010.0, 4_649_800.1), at(500_010.0, 4_649_800.4), 0.3) == 10_000.0
 }
 
+test "a tested distance that misses a pair's by under 1e-12 of itself is equal to it" {
+  (plot, a, b) = (square_of(100.0), at(10.0, 50.0), at(10.3, 50.0))
+  expect k_in_tenths(plot, a, b, each(0.7 - 0.4, 0.3 * (1.0 - 0.9e-12))) == 10_000.0
+  expect k_in_tenths(plot, a, b, 0.3 * (1.0 - 1.1e-12)) == 0.0
+}
+
+// In a computer's numbers, the root of 4.5² + 10.8² is just over 11.7.
+test "a neighbor on a disc's rim counts once for a point at its center" {
+  (center, on_rim) = (at(0.0, 5.4), at(4.5, 16.2))
+  disc = Region.disc(center, 11.7)
+
+  // A third of the circle around the other point is inside.
+  expect k_in_tenths(disc, center, on_rim, 11.7).is_near(disc.area * (1.0 + 3.0) / 2.0, 1e-6)
+}
+
 // A way to lay whole numbers on the ground: each is a count of units, from `start` units.
 type Survey { unit: F64, start: F64 }
 

@@ -326,8 +326,12 @@ test "a report is the same however nearly the points are at their multiples" {
   (region, map) = (regions()[0], map_or_none())
   points = pointpatterns.draw_exactly_to_unit(region, 300, 1, 0.1, map)
   report = pointpatterns.test_pattern(region, points, 1, brief, map, 0.1)
-  expect report.steps.map(step => step.observed)
-    == pointpatterns.ripley_k(region, points, report.steps.map(step => step.distance), map)
+
+  // `ripley_k` takes no unit, so it needs a little more to take in a pair at exactly the distance.
+  for step in report.steps {
+    plain = pointpatterns.ripley_k(region, points, [step.distance + 1e-9], map)
+    expect step.observed.is_near(plain[0], 1e-9)
+  }
 
   var rng = random.new(1)
   nudged = points.map(p => at(p.x + 1e-4 * rng.float(), p.y - 1e-4 * rng.float()))
