@@ -1,10 +1,10 @@
 // Counts spaced points that are drawn to a unit with the default effort. That's too slow for a test
 // that isn't optimized.
 
-import pointpatterns { Point, Region, Spacing }
+import pointpatterns { DensityMap, Point, Region, Spacing }
 
 fn main() -> u8 {
-  results = [are_as_many_in_tenths(), are_not_striped()]
+  results = [are_as_many_in_tenths(), are_not_striped(), fill_small_spots(), fill_thin_rows()]
   if results.all(is_right => is_right) { 0 } else { 1 }
 }
 
@@ -26,12 +26,40 @@ fn are_not_striped() -> Bool {
   true
 }
 
+// Each spot holds a point 10 times in 11.
+fn fill_small_spots() -> Bool {
+  (field, model) = (square_of(1000.0), Spacing { activity: 10.0, min_distance: 2.0 })
+  for (gap, unit, expected, play) in [(50, 10.0, 364, 8), (40, 20.0, 568, 10)] {
+    rows = List.filled_by(1000, row => {
+      List.filled_by(1000, column => F64(Int(row % gap == 20 and column % gap == 20)))
+    })
+
+    points = pooled(field, model, unit, seeds: 10, map: DensityMap.new(field.bounds, rows))
+    if not is_near("spots {gap} apart", points.size / 10, expected, play) { return false }
+  }
+
+  true
+}
+
+fn fill_thin_rows() -> Bool {
+  (field, model) = (square_of(1000.0), Spacing { activity: 10.0, min_distance: 1.0 })
+  rows = List.filled_by(10_000, row => List.filled(1, F64(Int(row % 1000 == 500))))
+  points = pooled(field, model, 10.0, seeds: 10, map: DensityMap.new(field.bounds, rows))
+  is_near("thin rows", points.size / 10, 910, 15)
+}
+
 fn square_of(side: F64) -> Region { Region.rectangle(0.0, 0.0, side, side) }
 
 // Returns the points of several patterns together.
-fn pooled(region: Region, model: Spacing, unit: F64, seeds: Size) -> List<Point> {
+fn pooled(
+  region: Region,
+  model: Spacing,
+  unit: F64,
+  seeds: Size,
+  map: DensityMap? = none,
+) -> List<Point> {
   List
-    .filled_by(seeds, seed => pointpatterns.draw_spaced(region, model, seed, unit: unit))
+    .filled_by(seeds, seed => pointpatterns.draw_spaced(region, model, seed, map: map, unit: unit))
     .flatten()
 }
 
