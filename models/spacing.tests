@@ -255,3 +255,47 @@ test "a speck fills up as far as a weak repulsion lets it" {
     List.filled_by(10, seed => F64(sample(plot(), model, seed, Effort { sweeps: 30 }, map).size))
   expect averages(counts, weighted / total)
 }
+
+// Makes a map of 240 by 240 cells of side 1, with a spot around a multiple of 40 in each 40 by 40.
+// Their sides and weights are picked from those given. Returns each one's area times its weight
+// too.
+fn spotted(sides: [Int], weights: [F64], edit rng: Rng) -> (DensityMap, List<F64>) {
+  var rows = List.filled(240, List.filled(240, 0.0)), masses = List<F64>()
+  for i in 0..36 {
+    (x, y, weight) = (40 * (i % 6), 40 * (i / 6), weights[rng.below(weights.size)])
+    (width, height) = (sides[rng.below(sides.size)], sides[rng.below(sides.size)])
+    for cell in 0..width * height {
+      rows[20 + y - height / 2 + cell / width][20 + x - width / 2 + cell % width] = weight
+    }
+
+    masses.push(weight * F64(width * height))
+  }
+
+  (DensityMap.new(Bounds { left: -20.0, bottom: -20.0, right: 220.0, top: 220.0 }, rows), masses)
+}
+
+// Each spot has room for one point, and no other is near it. So its odds are its mass to 1.
+test "with a unit, the default sweeps fill each spot as its odds say, whatever spots are around it" {
+  set_time_limit(120s)
+  region = Region.rectangle(-20.0, -20.0, 220.0, 220.0)
+  (unit, min_distance, sides): (F64, F64, List<Int>) = each(
+    (40.0, 1e-6, [1, 1, 2, 40]),
+    (40.0, 3.0, [1, 2]),
+    (10.0, 1e-6, [1, 1, 8]),
+    (10.0, 15.0, [1, 1, 8]),
+    (0.5, 15.0, [1, 2]),
+  )
+
+  weights: List<F64> = each([0.2], [2.0, 3.0], [1e4], [0.5, 10.0, 1e6])
+  var rng = random.new(1), shortfall = 0.0, variance = 0.0
+  for seed in 0..5 {
+    (map, masses) = spotted(sides, weights, edit rng)
+    model = Spacing { activity: 1.0, min_distance }
+    points = sample(region, model, seed, Effort { margin: 0.0 }, map, unit)
+    shortfall += math.sum_of(masses, mass => mass / (1.0 + mass)) - F64(points.size)
+    variance += math.sum_of(masses, mass => mass / (1.0 + mass).powi(2))
+  }
+
+  // The 1 is for a single empty spot, where nearly all are sure to be full.
+  expect shortfall.abs() <= 4.0 * variance.sqrt() + 1.0
+}
