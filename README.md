@@ -182,7 +182,8 @@ unit, so for K between exact multiples, read a report's `steps`.
 - A multiple gets only the points of the region that are nearest to it. So a row of multiples along a
   side has half as many as the next.
 - A hard minimum leaves somewhat fewer points with a unit, and far fewer if the unit is so large that
-  they run out of multiples. For the chain's margin, that minimum counts as 3 units longer.
+  they run out of multiples. For the chain's margin, that minimum counts as 3 units longer. A unit
+  calls for no more sweeps, even on a map of small spots or thin rows.
 
 ## Speed
 bench/main.stet gave these times on four cores. Only the two tests use more than one.

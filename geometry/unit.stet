@@ -141,6 +141,11 @@ fn Unit.is_off(self, position: F64) -> Bool {
   (position - @nearest(position)).abs() > @size / 1000.0 + 4.0 * F64.epsilon() * position.abs()
 }
 
+// Returns the places that are within half a unit of a point, along both axes.
+pub fn Unit.square_around(self, point: Point) -> Bounds {
+  Bounds { left: point.x, bottom: point.y, right: point.x, top: point.y }.widened(@size / 2.0)
+}
+
 // Cuts off any strip along a box's sides whose points would be rounded out of the box. If nothing
 // is left, the result's width or height is 0 or less.
 pub fn Unit.trim(self, box: Bounds) -> Bounds {

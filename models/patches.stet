@@ -3,10 +3,25 @@
 // Even proposals would seldom find a small spot with a great weight. Proposals that followed the
 // weight would all go to such a spot, even once it's full, and leave the ground around it bare. So
 // each of the chain's cells is cut into patches of like weight, and each patch gets its own tries.
+//
+// With a rounded core, a patch gets about one try for each square unit, however great the activity.
+// A speck or a thin row has more multiples than that, so the parts that would go short become
+// patches too. Patches may overlap, since each one's changes keep the model's distribution.
 
 part of spacing
 
-type Patch { cell: Int, band: Int, mosaic: Mosaic, count_if_unhindered: F64, tries: Int }
+// A patch has the cell's ground in its band, or just what's `within` a box.
+type Patch {
+  cell: Int,
+  band: Int,
+  within: Bounds?,
+  mosaic: Mosaic,
+  count_if_unhindered: F64,
+  tries: Int,
+}
+
+// A multiple that gets this many tries in a sweep is offered 25 points in a default run.
+const fewest_tries = 0.25
 
 fn run_chain_on(
   map: DensityMap,
@@ -16,15 +31,22 @@ fn run_chain_on(
   edit rng: Rng,
 ) -> List<Point> fails Problem {
   expected = math.sum_of(plots_in(map, bounds), plot => {
-    rules.rough_count(plot.weight, plot.bounds.area())
+    min(rules.rough_count(plot.weight, plot.bounds.area()), rules.greatest_count(plot.bounds))
   })
 
   check_count(expected)
-  var grid = NeighborGrid.new(bounds, expected, rules.reach), patches = List<Patch>()
+
+  // A unit under the range mustn't widen the cells, or a speck could share one with a field.
+  is_coarse = rules.rounded_core is some(core) and core.unit.size >= rules.range
+  shortest_side = if is_coarse { rules.reach } else { rules.range }
+  var grid = NeighborGrid.new(bounds, expected, shortest_side), patches = List<Patch>()
   for cell in 0..grid.cells.size { patches.append(patches_of(map, grid, cell, rules)) }
 
-  for _ in 0..sweeps {
+  for sweep in 0..sweeps {
     for patch in patches {
+      // At a great activity, the first place to get a point holds on to it and shuts others out. So
+      // parts wait until the whole patches, which follow the weight, have had their turn.
+      if patch.within is not none and sweep < sweeps / 2 { continue }
       others = patch.put_others_first(edit grid.cells[patch.cell], map)
       site = Site { cell: patch.cell, others, count_if_unhindered: patch.count_if_unhindered }
       for _ in 0..patch.tries {
@@ -37,21 +59,76 @@ fn run_chain_on(
 }
 
 fn patches_of(map: DensityMap, grid: NeighborGrid, cell: Int, rules: Rules) -> List<Patch> {
-  var bands = Map<Int, List<Tile>>()
-  for plot in plots_in(map, grid.cell_bounds(cell)) {
-    tile = Tile { shape: Trapezoid.of(plot.bounds), weight: plot.weight }
-    bands.get_or_insert(band_of(plot.weight), []).push(tile)
-  }
+  box = grid.cell_bounds(cell)
+  var bands = Map<Int, List<Plot>>()
+  for plot in plots_in(map, box) { bands.get_or_insert(band_of(plot.weight), []).push(plot) }
 
   var patches = List<Patch>()
-  for band, tiles in take bands {
-    mosaic = Mosaic.new(tiles)
-    count_if_unhindered = rules.activity * mosaic.peak * mosaic.area
-    tries = 1 + rules.rough_count(mosaic.peak, mosaic.area).to_int_clamped(0)
-    patches.push(Patch { cell, band, mosaic, count_if_unhindered, tries })
+  for _, plots in bands {
+    var patch = Patch.new(cell, plots, rules)
+    plain_count = rules.rough_count(patch.mosaic.peak, patch.mosaic.area)
+    if rules.rounded_core is some(core) and plain_count >= F64(patch.tries) {
+      parts = patch.starved_parts(box, plots, map, core.unit)
+
+      // A fine unit can cut a row into very many parts. The tries for no unit are enough there.
+      if F64(parts.size) > 4.0 * plain_count {
+        patch.tries = 1 + plain_count.to_int_clamped(0)
+      } else {
+        for part in parts {
+          patches.push(Patch.new(cell, clip(plots, part), rules, part))
+        }
+      }
+    }
+
+    patches.push(patch)
   }
 
   patches
+}
+
+// There has to be at least one plot, and all have to be in one band.
+fn Patch.new(cell: Int, plots: [Plot], rules: Rules, within: Bounds? = none) -> Patch {
+  mosaic =
+    Mosaic.new(plots.map(plot => Tile { shape: Trapezoid.of(plot.bounds), weight: plot.weight }))
+  count = min(rules.rough_count(mosaic.peak, mosaic.area), rules.greatest_density() * mosaic.area)
+  Patch {
+    cell,
+    band: band_of(mosaic.peak),
+    within,
+    count_if_unhindered: rules.activity * mosaic.peak * mosaic.area,
+    tries: 1 + count.to_int_clamped(0),
+    mosaic,
+  }
+}
+
+// Cuts a box into parts that each have one pair of nearest multiples, and returns those that hold
+// some of the plots and get too few of the patch's tries.
+fn Patch.starved_parts(
+  self,
+  box: Bounds,
+  plots: [Plot],
+  map: DensityMap,
+  unit: Unit,
+) -> List<Bounds> {
+  if plots.is_empty() { return [] }
+  if unit.split(box) is some((first, second)) {
+    return @starved_parts(first, clip(plots, first), map, unit)
+      + @starved_parts(second, clip(plots, second), map, unit)
+  }
+
+  // The multiples may get their point from another cell or another band, so those count too.
+  middle = Trapezoid.of(box).middle()
+  area = math.sum_of(plots_in(map, unit.square_around(rounded(middle, unit))), plot => {
+    min(plot.weight / @mosaic.peak, 1.0) * plot.bounds.area()
+  })
+
+  if F64(@tries) * area / @mosaic.area < fewest_tries { [box] } else { [] }
+}
+
+fn clip(plots: [Plot], box: Bounds) -> List<Plot> {
+  plots
+    .map(plot => Plot { ..plot, bounds: plot.bounds.overlap(box) })
+    .filter(plot => plot.bounds.width() > 0.0 and plot.bounds.area() > 0.0)
 }
 
 // The weights in a band are within a factor of 4.
@@ -59,6 +136,7 @@ fn band_of(weight: F64) -> Int { weight.frexp().1.floor_div(2) }
 
 // Whether a point of the patch's cell is in the patch.
 fn Patch.holds(self, point: Point, map: DensityMap) -> Bool {
+  if @within is some(box) and not box.contains(point) { return false }
   weight = map.weight_at(point)
   weight > 0.0 and band_of(weight) == @band
 }
@@ -83,4 +161,10 @@ fn Patch.put_others_first(self, edit points: [Point], map: DensityMap) -> Size {
 
 fn Rules.rough_count(self, weight: F64, area: F64) -> F64 {
   Rules { ..self, activity: @activity * weight }.rough_density(room: area) * area
+}
+
+// Returns about the most points that a box can have. It may reach a multiple beyond each side.
+fn Rules.greatest_count(self, box: Bounds) -> F64 {
+  some(core) = @rounded_core else return F64.infinity()
+  (box.width() / core.unit.size + 1.0) * (box.height() / core.unit.size + 1.0)
 }

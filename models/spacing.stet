@@ -10,7 +10,7 @@ import ../geometry/region { Region }
 import ../geometry/separation { Direction, are_apart, check_apart, position, shorter_is_kept }
 import ../geometry/trapezoid { Trapezoid }
 import ../geometry/unit { Unit, are_closer, is_rounded, rounded }
-import ../ground/density_map { DensityMap, plots_in }
+import ../ground/density_map { DensityMap, Plot, plots_in }
 import ../ground/ground { has_weight, record_in }
 import ../ground/mosaic { Mosaic, Tile }
 import ../problem { Problem, check_count, check_not_negative, check_positive }
@@ -99,7 +99,7 @@ fn run_chain(
 ) -> List<Point> fails Problem {
   check_bounds(bounds)
   if map is some(given) { return run_chain_on(given, bounds, rules, sweeps, edit rng) }
-  expected = rules.rough_density() * bounds.area()
+  expected = min(rules.rough_density(), rules.greatest_density()) * bounds.area()
   check_count(expected)
 
   var grid = NeighborGrid.new(bounds, expected, rules.reach)
@@ -185,14 +185,19 @@ inline fn Rules.stays_apart(self, grid: NeighborGrid, place: Point) -> Bool {
 // Estimates the pattern's density, which only sets the size of the cells and of a sweep. The
 // density is about activity * exp(-density * shadow), where shadow is the area that a point denies
 // to others, and this is Winitzki's approximate solution. A point can't deny more than the `room`
-// that there is. With a rounded core, there's at most one point for each pair of multiples.
+// that there is.
 fn Rules.rough_density(self, room: F64 = F64.infinity()) -> F64 {
-  most = if @rounded_core is some(given) { given.unit.size.powi(-2) } else { F64.infinity() }
   core = min(pi * @min_distance * @min_distance, room)
   shadow = core + (1.0 - @factor) * (min(pi * @range * @range, room) - core)
-  if @activity * shadow < 1e-9 { return min(@activity, most) }
+  if @activity * shadow < 1e-9 { return @activity }
   log = (@activity * shadow).log1p()
-  min(log * (1.0 - log.log1p() / (2.0 + log)) / shadow, most)
+  log * (1.0 - log.log1p() / (2.0 + log)) / shadow
+}
+
+// With a rounded core, there's at most one point for each pair of multiples. This is only a limit
+// on ground that fills their squares, since a speck can have a pair to itself.
+fn Rules.greatest_density(self) -> F64 {
+  if @rounded_core is some(core) { core.unit.size.powi(-2) } else { F64.infinity() }
 }
 
 type Change = add | remove | move

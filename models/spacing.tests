@@ -283,7 +283,7 @@ test "with a unit, the default sweeps fill each spot as its odds say, whatever s
     (40.0, 3.0, [1, 2]),
     (10.0, 1e-6, [1, 1, 8]),
     (10.0, 15.0, [1, 1, 8]),
-    (0.5, 15.0, [1, 2]),
+    (2.5, 15.0, [1, 2]),
   )
 
   weights: List<F64> = each([0.2], [2.0, 3.0], [1e4], [0.5, 10.0, 1e6])
@@ -298,4 +298,40 @@ test "with a unit, the default sweeps fill each spot as its odds say, whatever s
 
   // The 1 is for a single empty spot, where nearly all are sure to be full.
   expect shortfall.abs() <= 4.0 * variance.sqrt() + 1.0
+}
+
+test "a fine unit leaves a thin row as many points as it has with none" {
+  set_time_limit(120s)
+  rows = List.filled_by(10_000, row => List.filled(1, F64(Int(row % 2000 == 1000))))
+  map = DensityMap.new(plot().bounds, rows)
+
+  // The minimum is just under a whole number of units, so rounding seldom brings a pair within it.
+  (model, effort) = (Spacing { activity: 3e3, min_distance: 0.999 }, Effort { margin: 0.0 })
+  extra = List.filled_by(20, seed => {
+    F64(
+      sample(plot(), model, seed, effort, map, 0.05).size
+        - sample(plot(), model, seed + 20, effort, map).size
+    )
+  })
+
+  expect averages(extra, 0.0)
+}
+
+test "with a fine unit, a field doesn't starve the specks that are beyond its minimum" {
+  set_time_limit(120s)
+  region = Region.rectangle(0.0, 0.0, 27.0, 120.0)
+  rows = List.filled_by(1200, row => {
+    List.filled_by(270, column => F64(Int(column < 40 or (column == 200 and row % 120 == 40))))
+  })
+
+  // Each of the 10 specks has a mass of 10.
+  map = DensityMap.new(region.bounds, rows)
+  model = Spacing { activity: 1000.0, min_distance: 8.0 }
+  counts = List.filled_by(10, seed => {
+    F64(
+      sample(region, model, seed, Effort { margin: 0.0 }, map, 2.0).count(point => point.x == 20.0)
+    )
+  })
+
+  expect mean(counts).is_near(100.0 / 11.0, 1.0)
 }

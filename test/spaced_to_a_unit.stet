@@ -4,7 +4,14 @@
 import pointpatterns { DensityMap, Point, Region, Spacing }
 
 fn main() -> u8 {
-  results = [are_as_many_in_tenths(), are_not_striped(), fill_small_spots(), fill_thin_rows()]
+  results = [
+    are_as_many_in_tenths(),
+    are_not_striped(),
+    fill_small_spots(),
+    fill_thin_rows(),
+    fall_evenly_in_heavy_spots(),
+  ]
+
   if results.all(is_right => is_right) { 0 } else { 1 }
 }
 
@@ -46,6 +53,22 @@ fn fill_thin_rows() -> Bool {
   rows = List.filled_by(10_000, row => List.filled(1, F64(Int(row % 1000 == 500))))
   points = pooled(field, model, 10.0, seeds: 10, map: DensityMap.new(field.bounds, rows))
   is_near("thin rows", points.size / 10, 910, 15)
+}
+
+// Each of 2,401 spots of 6 by 6 has one point. It's recorded if it fell in the 5 by 5 that's
+// nearest to the spot's corner, so the count is low if the thin parts beyond that get more than
+// their share.
+fn fall_evenly_in_heavy_spots() -> Bool {
+  (field, model) = (square_of(980.0), Spacing { activity: 1e6, min_distance: 9.0 })
+  rows = List.filled_by(1000, row => {
+    List.filled_by(
+      1000,
+      column => F64(Int([row, column].all(i => 10 <= i < 990 and (i - 10) % 20 < 6))),
+    )
+  })
+
+  map = DensityMap.new(field.bounds.widened(10.0), rows)
+  is_near("heavy spots", pooled(field, model, 10.0, seeds: 15, map: map).size / 15, 1667, 18)
 }
 
 fn square_of(side: F64) -> Region { Region.rectangle(0.0, 0.0, side, side) }
