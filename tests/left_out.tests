@@ -1,0 +1,37 @@
+// Observed points that rounding to a unit put outside the region, or on weight 0.
+
+import pointpatterns { DensityMap, Point, Region, Report, TestOptions }
+import ./samples { at, averages, ring }
+
+const brief = TestOptions { simulations: 19, distances: [0.5, 1.0, 1.5, 2.0, 3.0] }
+
+fn round_plot() -> Region { Region.disc(at(0.0, 0.0), 12.62) }
+fn trees() -> List<Point> { ring([(0, 0), (13, 0), (3, 4), (9, 9), (-5, 2)]) }
+
+test "trees that were rounded out of a round plot don't get the test refused" {
+  expect pointpatterns.test_pattern(round_plot(), trees(), 1, unit: 1.0) succeeds
+}
+
+fn field() -> Region { Region.rectangle(0.0, 0.0, 100.0, 100.0) }
+fn bare_right() -> DensityMap { DensityMap.new(field().bounds, [[1.0, 0.0]]) }
+
+fn test_beside_bare(points: [Point], seed: Int) -> Report {
+  pointpatterns.test_pattern(field(), points, seed, brief, bare_right(), 1.0)
+}
+
+test "rounded chance beside weight 0 is never refused, and is significant about 5 times in 100" {
+  set_time_limit(120s)
+  alarms = List.filled_by(300, seed => {
+    fallen = pointpatterns.draw_exactly_on_map(field(), 200, seed, bare_right())
+    report = test_beside_bare(fallen.map(point => at(point.x.round(), point.y.round())), seed)
+    F64(Int(report.is_significant))
+  })
+
+  expect averages(alarms, 0.05)
+}
+
+test "no multiple on a slanted edge is refused" {
+  triangle = Region.polygon(ring([(0, 0), (10, 0), (0, 10)]))
+  on_edge = List.filled_by(101, i => at(F64(i) / 10.0, F64(100 - i) / 10.0))
+  expect pointpatterns.test_pattern(triangle, on_edge, 1, brief, unit: 0.1) succeeds
+}
