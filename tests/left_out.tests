@@ -1,6 +1,7 @@
 // Observed points that rounding to a unit put outside the region, or on weight 0.
 
 import pointpatterns { DensityMap, Point, Region, Report, TestOptions }
+import random { Rng }
 import ./samples { at, averages, ring }
 
 const brief = TestOptions { simulations: 19, distances: [0.5, 1.0, 1.5, 2.0, 3.0] }
@@ -34,4 +35,53 @@ test "no multiple on a slanted edge is refused" {
   triangle = Region.polygon(ring([(0, 0), (10, 0), (0, 10)]))
   on_edge = List.filled_by(101, i => at(F64(i) / 10.0, F64(100 - i) / 10.0))
   expect pointpatterns.test_pattern(triangle, on_edge, 1, brief, unit: 0.1) succeeds
+}
+
+// Its corners are at tenths, so its border often passes through multiples, or halfway between them.
+fn any_region(edit rng: Rng) -> Region {
+  origin = [0.0, -7.0, 6e6][rng.below(3)]
+  corners = List.filled_by(rng.between(3, 5), _ => {
+    at(origin + 0.1 * F64(rng.below(41)), origin + 0.1 * F64(rng.below(41)))
+  })
+
+  (a, b) = (corners[0], corners[1])
+  match rng.below(3) {
+    0 => Region.rectangle(min(a.x, b.x), min(a.y, b.y), max(a.x, b.x), max(a.y, b.y))
+    1 => Region.disc(a, 0.1 * F64(rng.between(1, 20)))
+    else => Region.polygon(corners)
+  }
+}
+
+test "chance points that are rounded by hand are never refused for where that put them" (
+  seed: Int,
+) {
+  var rng = random.new(seed)
+  region = any_region(edit rng) catch :no_area | :tangled_polygon { return }
+  map = DensityMap.new(
+    region.bounds,
+    List.filled_by(4, _ => List.filled_by(4, _ => F64(rng.below(3)))),
+  )
+  fallen = pointpatterns.draw_exactly_on_map(region, 30, seed, map) catch :no_weight { return }
+  (parts, given): (F64, DensityMap?) =
+    ([1.0, 2.0, 5.0, 10.0][rng.below(4)], if rng.chance(0.5) { map } else { none })
+  points =
+    fallen.map(point => at((point.x * parts).round() / parts, (point.y * parts).round() / parts))
+
+  remaining =
+    points.filter(point => region.contains(point) and (given?.weight_at(point) else 1.0) > 0.0)
+  if remaining.size < 2 {
+    expect pointpatterns.test_pattern(
+      region,
+      points,
+      seed,
+      brief,
+      given,
+      1.0 / parts,
+    ) fails :too_few_points
+    return
+  }
+
+  report = pointpatterns.test_pattern(region, points, seed, brief, given, 1.0 / parts)
+  plain = pointpatterns.test_pattern(region, remaining, seed, brief, given, 1.0 / parts)
+  expect report.steps == plain.steps and report.rank == plain.rank
 }
