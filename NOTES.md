@@ -22,6 +22,8 @@ These hold with a map, a grid or a unit too.
    as a computer's numbers allow. A hidden parent isn't rounded.
 10. With a unit, the distance between two recorded points depends only on how many units apart they
     are along each axis, never on where they lie.
+11. Chance points that I record to a unit are never refused for where rounding put them, so long as
+    two remain to be tested.
 
 ## Other rules
 - A point on a line between cells belongs to the cell to its right, or above. On or beyond a grid's
@@ -34,7 +36,7 @@ These hold with a map, a grid or a unit too.
 - A map multiplies the density of independent points, the density of offspring where they land, and
   the activity of spaced points, beyond the border too. Parents stay even.
 - In K on a map, a pair counts 1 over the product of its weights, and the sum is divided by that of
-  all pairs. An observed point on weight 0 is refused.
+  all pairs. An observed point on weight 0 is refused, unless a test with a unit leaves it out.
 - A test against a map simulates as many points in proportion to the weight, and measures K on the
   map. A test within cells keeps each cell's count, and measures plain K.
 - Values tie only if they're equal to the last digit. So a copy of a pattern that was shifted or
@@ -73,9 +75,14 @@ These hold with a map, a grid or a unit too.
 - A spaced pattern is simulated over the region's whole bounding box, so that's what sets its cost.
 - A unit is refused unless it's a finite number above 0. A multiple is the number that I'd write for
   it, so 3 units of 0.1 are 0.3. One that's beyond the region only in its last digit is still outside.
-- A point that a unit leaves out is drawn again if the count is fixed, as it is in a test's
-  simulations. Such a call is refused if every point would be left out. Other models just have fewer.
+- A drawn point whose nearest multiples are outside the region, or on weight 0, is left out. It's
+  drawn again if the count is fixed, as it is in a test's simulations. Such a call is refused if every
+  point would be left out. Other models just have fewer.
 - With a unit, spaced points repel from where they fall. A hard minimum holds there, and between
   their exact multiples too, so with one they never coincide.
 - A test with a unit takes each observed point to be at its nearest multiples, and refuses one that's
   over a thousandth of the unit from them. Its simulations are recorded as drawn points are.
+- An observed point is only left out for ground that has some area within half a unit of it. Ground
+  that just touches that square, or is no thicker than rounding there, doesn't count.
+- A test that has both a point to refuse and under two remaining is refused for that point, unless my
+  list has under two points to begin with.

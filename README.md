@@ -80,6 +80,7 @@ looking at many distances doesn't add false alarms. `TestOptions` sets the `simu
 | `p_value`, `is_significant` | `rank / (simulations + 1)`, and whether that's at most the level |
 | `scales` | The runs of distances at which it's `:clumped` or `:spaced`, if it's significant |
 | `steps` | For each distance, the observed K and the envelope's `low` and `high`, ready to plot |
+| `left_out` | The indexes of your points that [rounding to a unit](#recording-to-a-unit) put off the ground. It's empty with no unit |
 
 - K is a running total, so a scale can reach past the distance at which points interact.
 - Looking both ways doubles the simulations that you need. At a single distance, use at least 39 for
@@ -125,7 +126,8 @@ without_map = pointpatterns.test_within_cells(plot, trees, Grid.new(plot.bounds,
 | `test_pattern` | Each simulation has as many points, independent and in proportion to the weight. Every curve is K on the map |
 
 A map is refused if its rows are ragged, if a weight is negative or not finite, or if it gives no area
-of the region a weight above 0. An observed point on weight 0 is refused too.
+of the region a weight above 0. An observed point on weight 0 is refused too, unless a
+[unit](#recording-to-a-unit) explains it.
 
 - **Cells of weight 0 aren't border,** so they move K away from π r². If half of the region has
   weight 0, K at short distances is about twice that. A test stays fair, since its simulations have
@@ -176,9 +178,13 @@ unit, so for K between exact multiples, read a report's `steps`.
   keep a hard minimum of 0.1, though `distance_to` puts them a little closer. A test measures your
   pairs and its simulations' in the same way. A minimum or a tested distance that misses such a
   distance by no more than **1e-12 of itself** counts as equal to it, as `3.0 * 0.1` does to 0.3.
-- **A point is left out if its nearest multiples are outside the region, or on weight 0.** A fixed
+- **A drawn point is left out if its nearest multiples are outside the region, or on weight 0.** A fixed
   count draws it again, and is refused if every point would be left out. The other models just have
-  fewer points. An observed point there is refused, so leave it out too before you test.
+  fewer points.
+- **A test leaves out an observed point there too,** if some area of the region with weight above 0 is
+  within half a unit of its multiples along both axes. The test is then that of the remaining points,
+  and the report's `left_out` lists the others. Any other point outside, or on weight 0, is refused by
+  its index in your list. So is a test with under two points remaining.
 - A multiple gets only the points of the region that are nearest to it. So a row of multiples along a
   side has half as many as the next.
 - A hard minimum leaves somewhat fewer points with a unit, and far fewer if the unit is so large that
@@ -231,6 +237,7 @@ units long and held none took 34 s to refuse.
 | `draw_spaced` starts its chain with the sweeps that were asked for, and with the whole margin on all four sides | What the chain does, and that the default effort is enough |
 | In both tests and in `compare_curves`, the rank is exactly the number of curves that are at least as extreme as the observed one, counting itself and every tie. The p-value and `is_significant` follow from it | That patterns which should tie get the same K, as the same points do in another order, or mirrored |
 | Both tests rank the pattern's K among those of all their simulations, which have as many points, in the same region, measured in the same way | K itself, its correction, and how it counts weights. With a unit, that the pattern which is measured is your own points, moved to their nearest multiples |
+| `test_pattern` measures just the points that are in the region and on some weight, once they're rounded, and `left_out` lists exactly the rest. With no unit, and in every other report, that list is empty | Whether a point has ground within half a unit, which decides between leaving it out and refusing it. The index that a refusal names |
 | In `test_pattern`, no simulated point is on weight 0. In `test_within_cells`, each simulation keeps each cell's count | That `test_within_cells` moves a point exactly when its cell has some area in the region |
 | The ranking is fair: if each curve of a set takes a turn as the observed one, the share of them that's called significant is at most the level | That simulated points are independent, and spread evenly or as the map says. Only then is that share the chance of a false alarm |
 | A report shows the curve that was ranked, and has scales exactly when it's significant | Where the scales lie and which way they point, and the envelope |
@@ -244,7 +251,7 @@ none. It checks in the same way that no spaced point is where the map's weight i
 
 These rules are about numbers as a computer holds them, in which 0.3 - 0.2 is a little under 0.1. So
 they don't say what happens to decimals that are exactly on a slanted border or a line between cells,
-or exactly a given distance apart. REVIEWS.md has cases that go wrong with a unit of 0.1.
+or exactly a given distance apart. One on a slanted border may count as on either side of it.
 
 **Checked by the compiler:** no call that takes a seed reads a clock, fresh random numbers or anything
 else from outside.
@@ -255,4 +262,9 @@ else from outside.
 - That a pattern looks the same at the border as in the middle, with no map or with equal weights, and
   before any rounding. A small region is compared with a window in a large one.
 - That false alarms come as often as the level says, and that real clumping and spacing are found.
+- That a grid's lines are where its sides put them as they're written.
+- That with a unit, a distance depends only on how many units apart two points are, and a pair at
+  exactly a minimum or a tested distance is allowed or counted. Patterns and curves are compared with
+  the same ones in whole numbers.
+- That chance points which were rounded by hand are never refused for where that put them.
 - That a seed repeats its result, and another seed gives another.

@@ -15,7 +15,9 @@ import ./geometry/unit {
 }
 import ./ground/density_map
 import ./ground/grid as cells
-import ./ground/ground { Ground, check_map, has_weight, is_usable_map }
+import ./ground/ground {
+  Ground, check_map, has_weight, is_near_ground, is_on_ground, is_usable_map,
+}
 import ./models/chance
 import ./models/clusters
 import ./models/spacing
@@ -237,7 +239,8 @@ pub data TestOptions {
 
 // Tests a pattern against chance, which is as many points scattered independently over the region.
 // With a map they fall in proportion to its weight, and every curve is K on that map. With a unit
-// they're recorded to it, and each observed point is taken to be at its nearest multiples.
+// they're recorded to it, and each observed point is taken to be at its nearest multiples. One
+// that rounding put outside the region or on weight 0 is left out, and listed in the report.
 pub fn test_pattern(
   region: Region,
   points: [Point],
@@ -246,8 +249,9 @@ pub fn test_pattern(
   map: DensityMap? = none,
   unit: F64? = none,
 ) -> Report fails Problem uses nothing {
-  spec tested_at = options.distances else default_distances(region, points.size)
-  spec tested = all_rounded(points, unit_of(unit))
+  spec multiples = all_rounded(points, unit_of(unit))
+  spec tested = multiples.filter(point => is_on_ground(region, map, point))
+  spec tested_at = options.distances else default_distances(region, tested.size)
   spec sifted = Ground.sifted(region, map, unit_of(unit))
 
   // The verdict comes from the rank of the pattern's K among those of all the simulations.
@@ -256,7 +260,7 @@ pub fn test_pattern(
       and verdict.is_ranked(
         result,
         ripley.curve(region, tested, tested_at, map, unit_of(unit)),
-        chance_curves(ground, points.size, tested_at, seed, options.simulations),
+        chance_curves(ground, tested.size, tested_at, seed, options.simulations),
         options.level,
         options.side,
       )
@@ -267,7 +271,7 @@ pub fn test_pattern(
       and sifted is some(ground)
       and ripley.curve(region, tested, tested_at, map, unit_of(unit)) returns own {
     result.rank
-      >= 1 + chance_curves(ground, points.size, tested_at, seed, options.simulations)
+      >= 1 + chance_curves(ground, tested.size, tested_at, seed, options.simulations)
         .count(curve => identical(curve, own))
   }
 
@@ -280,14 +284,24 @@ pub fn test_pattern(
     )
   }
 
+  // The report lists just the points that weren't tested, and there are none without a unit.
+  claim if succeeds {
+    result.left_out
+      == range_list(0, points.size).filter(i => not is_on_ground(region, map, multiples[i]))
+  }
+
+  claim if succeeds and unit is none { result.left_out.is_empty() }
+
   // Bad input gets no verdict, and good input gets one unless a value of K isn't finite.
   spec is_good = verdict.is_usable_level(options.level, options.simulations)
-    and ripley.are_usable_distances(tested_at)
-    and points.size >= 2
-    and is_usable_map(region, map)
     and is_usable_unit(unit)
+    and ripley.are_usable_distances(tested_at)
+    and tested.size >= 2
+    and is_usable_map(region, map)
     and (every point in points { not is_off_unit(point, unit_of(unit)) })
-    and (every point in tested { region.contains(point) and has_weight(map, point) })
+    and (every point in multiples {
+      is_on_ground(region, map, point) or is_near_ground(region, map, unit_of(unit), point)
+    })
     and (unit is none or sifted is not none)
 
   claim if is_good { succeeds or fails :not_finite(_) } else { fails }
@@ -295,15 +309,21 @@ pub fn test_pattern(
   verdict.check_level(options.level, options.simulations)
   checked_unit = unit_of(unit)
   check_multiples(points, checked_unit)
-  distances = options.distances else default_distances(region, points.size)
-  recorded = all_rounded(points, checked_unit)
   check_map(region, map)
-  ripley.check_pattern(region, recorded, map)
+  recorded = all_rounded(points, checked_unit)
+  ripley.check_pattern(region, recorded, map, checked_unit)
+  remaining = recorded.filter(point => is_on_ground(region, map, point))
+  if remaining.size < 2 { fail :too_few_points }
+
+  distances = options.distances else default_distances(region, remaining.size)
   ripley.check_distances(distances)
-  observed = ripley.curve(region, recorded, distances, map, checked_unit)
+  observed = ripley.curve(region, remaining, distances, map, checked_unit)
   ground = Ground.sifted(region, map, checked_unit) else fail :unit_too_coarse
-  simulated = chance_curves(ground, points.size, distances, seed, options.simulations)
-  compare_curves(distances, observed, simulated, options.level, options.side)
+  simulated = chance_curves(ground, remaining.size, distances, seed, options.simulations)
+  report = compare_curves(distances, observed, simulated, options.level, options.side)
+  left_out =
+    List.filled_by(points.size, i => i).filter(i => not is_on_ground(region, map, recorded[i]))
+  Report { ..report, left_out }
 }
 
 // Tests a pattern on uneven ground for which there's no map. Each simulation has as many points in
@@ -333,7 +353,10 @@ pub fn test_within_cells(
         .count(curve => identical(curve, own))
   }
 
-  claim if succeeds { result.simulations == options.simulations }
+  claim if succeeds {
+    result.simulations == options.simulations and result.left_out.is_empty()
+  }
+
   claim if succeeds {
     verdict.is_explained(result, tested_at, ripley.curve(region, points, tested_at))
   }
@@ -365,6 +388,7 @@ pub fn compare_curves(
 ) -> Report fails Problem {
   claim if succeeds { verdict.is_ranked(result, observed, simulated, level, side) }
   claim if succeeds { verdict.is_explained(result, distances, observed) }
+  claim if succeeds { result.left_out.is_empty() }
   claim succeeds == verdict.can_judge(distances, observed, simulated, level)
 
   // A pattern never ranks ahead of a simulation that came out just the same.

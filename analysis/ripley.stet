@@ -6,7 +6,7 @@ import ../geometry/point { Point, Slack }
 import ../geometry/region { Region, border_near }
 import ../geometry/unit { Unit, longest_within }
 import ../ground/density_map { DensityMap }
-import ../ground/ground { has_weight }
+import ../ground/ground { has_weight, is_near_ground }
 import ../problem { Problem, check_not_negative }
 
 // A neighbor stands in for at most 100. Otherwise one pair in opposite corners would make K
@@ -24,7 +24,8 @@ const greatest_mass = 1e150
 
 const default_steps = 50
 
-// Returns K at each distance. The arguments have to pass `check_pattern` and `check_distances`.
+// Returns K at each distance. The points have to be in the region and on some weight, and the
+// distances have to pass `check_distances`.
 //
 // This uses Ripley's isotropic correction: if only half of the circle through a neighbor is in the
 // region, that neighbor stands in for two.
@@ -182,13 +183,19 @@ pub fn default_distances(region: Region, count: Size) -> List<F64> {
   List.filled_by(default_steps, step => reach * F64(step + 1) / F64(default_steps))
 }
 
-pub fn check_pattern(region: Region, points: [Point], map: DensityMap?) fails Problem {
+// With a unit, a point passes if rounding could have put it where it is. It's then to be left out.
+pub fn check_pattern(region: Region, points: [Point], map: DensityMap?, unit: Unit? = none)
+    fails Problem {
   if points.size < 2 { fail :too_few_points }
-  if points.find_where(point => not region.contains(point)) is some(index) {
+  if points.find_where(
+    point => not region.contains(point) and not is_near_ground(region, map, unit, point)
+  ) is some(index) {
     fail :point_outside(index)
   }
 
-  if points.find_where(point => not has_weight(map, point)) is some(index) {
+  if points.find_where(
+    point => not has_weight(map, point) and not is_near_ground(region, map, unit, point)
+  ) is some(index) {
     fail :point_on_zero_weight(index)
   }
 }

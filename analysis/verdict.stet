@@ -20,6 +20,8 @@ pub data Report {
   is_significant: Bool,  // Whether the p-value is at most the level.
   scales: List<Scale>,   // There are some exactly when it's significant.
   steps: List<Step>,
+  // The indexes of the observed points that a unit put outside the region or on weight 0, in order.
+  left_out: List<Int> = [],
 }
 
 // The report has the observed curve's exact rank, and the p-value and verdict that follow from it.
@@ -71,6 +73,7 @@ pub fn judge(
 ) -> Report fails Problem {
   claim if succeeds { is_ranked(result, observed, simulated, level, side) }
   claim if succeeds { is_explained(result, distances, observed) }
+  claim if succeeds { result.left_out.is_empty() }
   claim succeeds == can_judge(distances, observed, simulated, level)
   claim if is_usable_level(level, simulated.size)
       and are_usable_distances(distances)

@@ -63,9 +63,11 @@ pub fn has_weight(map: read DensityMap?, point: Point) -> Bool {
   if map is some(given) { given.weight_at(point) > 0.0 } else { true }
 }
 
-pub fn Ground.allows(self, point: Point) -> Bool {
-  @region.contains(point) and has_weight(@map, point)
+pub fn is_on_ground(region: Region, map: read DensityMap?, point: Point) -> Bool {
+  region.contains(point) and has_weight(map, point)
 }
+
+pub fn Ground.allows(self, point: Point) -> Bool { is_on_ground(@region, @map, point) }
 
 // Returns a point that fell on the ground as it's recorded, or none if rounding takes it out of the
 // region or onto weight 0. Moving it to other multiples would heap points up along the border.
@@ -76,7 +78,18 @@ pub fn record_in(region: Region, map: read DensityMap?, unit: Unit?, place: Poin
 
   if unit is none { return place }
   point = rounded(place, unit)
-  if region.contains(point) and has_weight(map, point) { point } else { none }
+  if is_on_ground(region, map, point) { point } else { none }
+}
+
+// Whether some area of the region, with weight above 0, is within half a unit of a recorded point
+// along both axes. If so, a point that fell on the ground could have been rounded to there.
+pub fn is_near_ground(region: Region, map: DensityMap?, unit: Unit?, point: Point) -> Bool {
+  claim if unit is none { not result }
+
+  some(given) = unit else return false
+  point.x.is_finite()
+    and point.y.is_finite()
+    and not tiles_in(region, map, given.square_around(point)).is_empty()
 }
 
 // Draws with no unit are slower unless this is inline, and returns at once.

@@ -9,8 +9,49 @@ const brief = TestOptions { simulations: 19, distances: [0.5, 1.0, 1.5, 2.0, 3.0
 fn round_plot() -> Region { Region.disc(at(0.0, 0.0), 12.62) }
 fn trees() -> List<Point> { ring([(0, 0), (13, 0), (3, 4), (9, 9), (-5, 2)]) }
 
-test "trees that were rounded out of a round plot don't get the test refused" {
-  expect pointpatterns.test_pattern(round_plot(), trees(), 1, unit: 1.0) succeeds
+fn test_trees(points: [Point]) -> Report {
+  pointpatterns.test_pattern(round_plot(), points, 1, unit: 1.0)
+}
+
+test "trees that were rounded out of a round plot are listed, and the rest are tested" {
+  plain = test_trees(ring([(0, 0), (3, 4), (-5, 2)]))
+  expect plain.left_out == [] and test_trees(trees()) == Report { ..plain, left_out: [1, 3] }
+}
+
+test "a point that rounding can't explain is refused by its own index" {
+  expect test_trees(trees() + [at(10.0, 9.0)]) fails :point_outside(5)
+  expect test_trees(ring([(13, 0), (10, 9)])) fails :point_outside(1)
+  expect test_trees(
+    trees() + [at(each(F64.nan(), F64.infinity(), 1e300), 0.0)]
+  ) fails :point_outside(5)
+  expect pointpatterns.test_pattern(round_plot(), trees(), 1) fails :point_outside(1)
+}
+
+test "two points have to remain" {
+  expect test_trees(ring([(each(0, -13), 0), (13, 0)])) fails :too_few_points
+}
+
+test "the default distances are those for the points that remain" {
+  (plot, options) =
+    (Region.rectangle(0.0, 0.0, 99.6, 100.0), TestOptions { simulations: 1, level: 0.5 })
+  points = List.filled(6000, at(100.0, 50.0)) + ring([(1, 1), (2, 2)])
+  report = pointpatterns.test_pattern(plot, points, 1, options, unit: 1.0)
+  expect report.steps.map(step => step.distance) == pointpatterns.default_distances(plot, 2)
+}
+
+test "a border that's just half a unit away has no area within reach, in any unit" {
+  (unit, tenths) = each((1.0, 10), (0.1, 1))
+  for k in 1..60 {
+    side = F64.from_decimal((10 * k + 5) * tenths, -2)
+    points: List<Point> = [at(0.0, 0.0), at(0.0, 0.0), at(F64(k + 1) * unit, 0.0)]
+    expect pointpatterns.test_pattern(
+      Region.rectangle(0.0, 0.0, side, 1.0),
+      points,
+      1,
+      brief,
+      unit: unit,
+    ) fails :point_outside(2)
+  }
 }
 
 fn field() -> Region { Region.rectangle(0.0, 0.0, 100.0, 100.0) }
@@ -18,6 +59,25 @@ fn bare_right() -> DensityMap { DensityMap.new(field().bounds, [[1.0, 0.0]]) }
 
 fn test_beside_bare(points: [Point], seed: Int) -> Report {
   pointpatterns.test_pattern(field(), points, seed, brief, bare_right(), 1.0)
+}
+
+test "a point on weight 0 is left out if there's weight within half a unit, and else refused" {
+  points = ring([(10, 10), (50, 20), (30, 30)])
+  expect test_beside_bare(points, 1).left_out == [1]
+  expect test_beside_bare(points + [at(51.0, 20.0)], 1) fails :point_on_zero_weight(3)
+}
+
+test "a point that's only near the region where that has no weight is refused" {
+  narrow = Region.rectangle(0.0, 0.0, 100.0, 99.8)
+  points = ring([(10, 10), (20, 20), (30, 100), (70, 100)])
+  expect pointpatterns.test_pattern(
+    narrow,
+    points,
+    1,
+    brief,
+    bare_right(),
+    1.0,
+  ) fails :point_outside(3)
 }
 
 test "rounded chance beside weight 0 is never refused, and is significant about 5 times in 100" {
@@ -83,5 +143,6 @@ test "chance points that are rounded by hand are never refused for where that pu
 
   report = pointpatterns.test_pattern(region, points, seed, brief, given, 1.0 / parts)
   plain = pointpatterns.test_pattern(region, remaining, seed, brief, given, 1.0 / parts)
-  expect report.steps == plain.steps and report.rank == plain.rank
+  expect report == Report { ..plain, left_out: report.left_out }
+  expect report.left_out.map(i => points[i]) == points.filter(point => not remaining.has(point))
 }

@@ -359,24 +359,19 @@ test "an observed point has to be within a thousandth of the unit from its multi
   expect test_among_others(at(12.345, 30.0), 5e-324) succeeds
 }
 
+test "an observed point is left out if it's on the ground but its multiples aren't" {
+  points = [at(10.0, 10.0), at(49.9995, 10.0), at(20.0, 20.0)]
+  expect pointpatterns.test_pattern(field(), points, 1, brief, halves(1.0, 0.0), 1.0).left_out
+    == [1]
+  narrow = Region.rectangle(0.0, 0.0, 49.9999, 100.0)
+  expect pointpatterns.test_pattern(narrow, points, 1, brief, unit: 1.0).left_out == [1]
+}
+
 test "an observed point is refused where no simulated one could be" {
   expect test_among_others(
     at(each(101.0, F64.nan(), F64.infinity()), 30.0),
     1.0,
   ) fails :point_outside(1)
-
-  // The second of these is in the region and on some weight, but its multiples aren't.
-  points = [at(10.0, 10.0), at(49.9995, 10.0)]
-  expect pointpatterns.test_pattern(
-    field(),
-    points,
-    1,
-    brief,
-    halves(1.0, 0.0),
-    1.0,
-  ) fails :point_on_zero_weight(1)
-  narrow = Region.rectangle(0.0, 0.0, 49.9999, 100.0)
-  expect pointpatterns.test_pattern(narrow, points, 1, brief, unit: 1.0) fails :point_outside(1)
 
   // These are on a spike with no width, and the rest of the region is nearest to (0, 0).
   spiked = Region.polygon(ring([(1, 1), (4, 1), (10, 10), (4, 1), (4, 4), (1, 4)]))
@@ -416,7 +411,7 @@ test "a point on the line at 6.3, over a side of 8.4, is in the cell to its righ
   bare_left = DensityMap.new(square.bounds, [[0.0, 0.0, 0.0, 1.0]])
   (points, unit): (List<Point>, F64?) = ([at(6.3, 1.0), at(7.0, 2.0)], each(0.1, none))
   expect bare_left.weight_at(at(6.3, 1.0)) == 1.0
-  expect pointpatterns.test_pattern(square, points, 1, brief, bare_left, unit) succeeds
+  expect pointpatterns.test_pattern(square, points, 1, brief, bare_left, unit).left_out == []
 
   grid = Grid.new(square.bounds, 4, 4)
   expect grid.cell_of(at(6.3, 6.3)) == Cell { column: 3, row: 3 }
