@@ -74,9 +74,7 @@ fn patches_of(map: DensityMap, grid: NeighborGrid, cell: Int, rules: Rules) -> L
       if F64(parts.size) > 4.0 * plain_count {
         patch.tries = 1 + plain_count.to_int_clamped(0)
       } else {
-        for part in parts {
-          patches.push(Patch.new(cell, clip(plots, part), rules, part))
-        }
+        for part in parts { patches.push(Patch.new(cell, part.plots, rules, part.box)) }
       }
     }
 
@@ -109,26 +107,39 @@ fn Patch.starved_parts(
   plots: [Plot],
   map: DensityMap,
   unit: Unit,
-) -> List<Bounds> {
-  if plots.is_empty() { return [] }
-  if unit.split(box) is some((first, second)) {
-    return @starved_parts(first, clip(plots, first), map, unit)
-      + @starved_parts(second, clip(plots, second), map, unit)
+) -> List<Part> {
+  var starved = List<Part>(), waiting: List<Part> = [Part.new(box, plots)]
+  while waiting.pop() is some(part) {
+    if part.plots.is_empty() { continue }
+    if unit.split(part.box) is some((first, second)) {
+      waiting.extend([Part.new(first, part.plots), Part.new(second, part.plots)])
+    } else if @tries_near(Trapezoid.of(part.box).middle(), map, unit) < fewest_tries {
+      starved.push(part)
+    }
   }
 
-  // The multiples may get their point from another cell or another band, so those count too.
-  middle = Trapezoid.of(box).middle()
-  area = math.sum_of(plots_in(map, unit.square_around(rounded(middle, unit))), plot => {
+  starved
+}
+
+// Returns how many tries in a sweep go to a place's nearest multiples. They may get their point
+// from another cell or another band, so that ground counts too.
+fn Patch.tries_near(self, place: Point, map: DensityMap, unit: Unit) -> F64 {
+  area = math.sum_of(plots_in(map, unit.square_around(rounded(place, unit))), plot => {
     min(plot.weight / @mosaic.peak, 1.0) * plot.bounds.area()
   })
 
-  if F64(@tries) * area / @mosaic.area < fewest_tries { [box] } else { [] }
+  F64(@tries) * area / @mosaic.area
 }
 
-fn clip(plots: [Plot], box: Bounds) -> List<Plot> {
-  plots
-    .map(plot => Plot { ..plot, bounds: plot.bounds.overlap(box) })
-    .filter(plot => plot.bounds.width() > 0.0 and plot.bounds.area() > 0.0)
+// A box, and what it holds of some plots.
+type Part { box: Bounds, plots: List<Plot> }
+
+fn Part.new(box: Bounds, plots: [Plot]) -> Part {
+  clipped = plots.map(plot => Plot { ..plot, bounds: plot.bounds.overlap(box) })
+  Part {
+    box,
+    plots: clipped.filter(plot => plot.bounds.width() > 0.0 and plot.bounds.area() > 0.0),
+  }
 }
 
 // The weights in a band are within a factor of 4.
