@@ -106,8 +106,8 @@ Bad input, such as a point outside the region, fails with a `Problem` that says 
 A `Grid` is an upright rectangle cut into equal columns and equal rows. A `DensityMap` is a grid with
 a weight for each cell, given as rows, **bottom row first**. Either has to cover the region's bounds.
 A point on a line between cells belongs to the cell to its right, or above. The lines are where the
-sides put them as you wrote them, so four columns from 0 to 8.4 have one at 6.3. On or beyond the grid's
-sides, the nearest cell holds. `grid.cell_of(point)` and `map.weight_at(point)` look a point up.
+sides put them as you wrote them, so four columns from 0 to 8.4 have one at 6.3. On or beyond the
+grid's sides, the nearest cell holds. `grid.cell_of(point)` and `map.weight_at(point)` look a point up.
 ```stet
 soil = DensityMap.new(plot.bounds, [[1.0, 4.0], [0.0, 2.0]])
 trees = pointpatterns.draw_independent(plot, 0.03, seed: 1, map: soil)
@@ -189,7 +189,7 @@ unit, so for K between exact multiples, read a report's `steps`.
   side has half as many as the next.
 - A hard minimum leaves somewhat fewer points with a unit, and far fewer if the unit is so large that
   they run out of multiples. For the chain's margin, that minimum counts as 3 units longer. A unit
-  calls for no more sweeps, even on a map of small spots or thin rows.
+  needs no extra sweeps, even on a map of small spots or thin rows.
 
 ## Speed
 bench/main.stet gave these times on four cores. Only the two tests use more than one.
@@ -220,9 +220,9 @@ Each cluster can cost as much to draw as one that has `mean_offspring` times the
 weight. With 10 offspring and one cell of weight 1,000,000 among cells of weight 1, 330 points took
 48 s. Spaced points, like K, are slower if many thousands crowd into a tiny part of the region.
 
-A unit adds little to these times, unless it's longer than a hard minimum distance. A fixed count is
-also slow in a slanted strip that passes between nearly all of the multiples. One that was a million
-units long and held none took 34 s to refuse.
+With a unit, a test takes about 40% longer. A unit adds little to a draw, unless it's longer than a
+hard minimum distance. A fixed count is also slow in a slanted strip that passes between nearly all of
+the multiples. One that was a million units long and held none took 34 s to refuse.
 
 ## How far it's checked
 **Proved,** for every call that returns, with a unit or without:

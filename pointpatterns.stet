@@ -250,7 +250,7 @@ pub fn test_pattern(
   unit: F64? = none,
 ) -> Report fails Problem uses nothing {
   spec multiples = all_rounded(points, unit_of(unit))
-  spec tested = multiples.filter(point => is_on_ground(region, map, point))
+  spec tested = multiples.filter(point => region.contains(point) and has_weight(map, point))
   spec tested_at = options.distances else default_distances(region, tested.size)
   spec sifted = Ground.sifted(region, map, unit_of(unit))
 

@@ -193,6 +193,14 @@ fn Unit.times(self, count: F64) -> F64 {
 
 pub proof fn closer_than_any_longer(a: Point, b: Point, shorter: F64, longer: F64, unit: Unit?) {
   claim if shorter <= longer and are_closer(a, b, shorter, unit) { are_closer(a, b, longer, unit) }
+
+  allowance_keeps_order(shorter, longer)
+}
+
+proof fn allowance_keeps_order(shorter: F64, longer: F64) {
+  claim if shorter <= longer {
+    shorter * (1.0 - last_digits) <= longer * (1.0 - last_digits)
+  }
 }
 
 proof fn fraction_is_close(top: F64, bottom: F64, count: F64) {
