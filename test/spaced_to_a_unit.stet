@@ -1,6 +1,7 @@
 // Counts spaced points that are drawn to a unit with the default effort. That's too slow for a test
 // that isn't optimized.
 
+import parallel
 import pointpatterns { DensityMap, Point, Region, Spacing }
 
 fn main() -> u8 {
@@ -81,7 +82,7 @@ fn pooled(
   seeds: Size,
   map: DensityMap? = none,
 ) -> List<Point> {
-  List
+  parallel
     .filled_by(seeds, seed => pointpatterns.draw_spaced(region, model, seed, map: map, unit: unit))
     .flatten()
 }
