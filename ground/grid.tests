@@ -1,17 +1,17 @@
 import random
 import ../tests/samples { at }
 
-const field = Bounds { left: -20.0, bottom: 7.0, right: -8.0, top: 17.0 }
+const oblong = Bounds { left: -20.0, bottom: 7.0, right: -8.0, top: 17.0 }
 
 test "a point on a line between cells belongs to the cell to its right, or above" {
-  grid = Grid.new(field, 3, 2)
+  grid = Grid.new(oblong, 3, 2)
   expect grid.cell_of(at(-16.0, 12.0)) == Cell { column: 1, row: 1 }
   expect grid.cell_of(at(-16.000001, 11.999999)) == Cell { column: 0, row: 0 }
   expect grid.cell_of(at(-12.0, 8.0)) == Cell { column: 2, row: 0 }
 }
 
 test "on or beyond the grid's sides, the nearest cell holds" {
-  grid = Grid.new(field, 3, 2)
+  grid = Grid.new(oblong, 3, 2)
   expect grid.cell_of(each(at(-20.0, 7.0), at(-1e300, -1e300))) == Cell { column: 0, row: 0 }
   expect grid.cell_of(each(at(-8.0, 17.0), at(1e300, 1e300))) == Cell { column: 2, row: 1 }
   expect grid.cell_of(at(-14.0, 99.0)) == Cell { column: 1, row: 1 }
@@ -55,7 +55,7 @@ test "the middle line is at just half of the width, whatever digits that has" {
 }
 
 test "the outer cells take the parts of a box that are beyond the grid" {
-  grid = Grid.new(field, 3, 2)
+  grid = Grid.new(oblong, 3, 2)
   box = Bounds { left: -30.0, bottom: 9.0, right: -13.0, top: 40.0 }
   expect part_in_cell(box, grid, Cell { column: 0, row: 1 })
     == Bounds { left: -30.0, bottom: 12.0, right: -16.0, top: 40.0 }
@@ -64,24 +64,24 @@ test "the outer cells take the parts of a box that are beyond the grid" {
 }
 
 test "a grid has to cover a box on all four sides" {
-  grid = Grid.new(field, 3, 2)
-  expect check_cover(grid, each(field, field.widened(-1.0))) succeeds
+  grid = Grid.new(oblong, 3, 2)
+  expect check_cover(grid, each(oblong, oblong.widened(-1.0))) succeeds
   box = each(
-    Bounds { ..field, left: -20.1 },
-    Bounds { ..field, bottom: 6.9 },
-    Bounds { ..field, right: -7.9 },
-    Bounds { ..field, top: 17.1 },
+    Bounds { ..oblong, left: -20.1 },
+    Bounds { ..oblong, bottom: 6.9 },
+    Bounds { ..oblong, right: -7.9 },
+    Bounds { ..oblong, top: 17.1 },
   )
 
   expect check_cover(grid, box) fails :grid_too_small
 }
 
 test "a grid is checked" {
-  expect Grid.new(field, each(0, -1), 1) fails :no_cells
-  expect Grid.new(field, 1, 0) fails :no_cells
-  expect Grid.new(Bounds { ..field, top: each(7.0, 6.0) }, 1, 1) fails :no_cells
-  expect Grid.new(Bounds { ..field, left: F64.nan() }, 1, 1) fails :not_finite(_)
-  expect Grid.new(Bounds { ..field, top: F64.infinity() }, 1, 1) fails :not_finite(_)
-  expect Grid.new(Bounds { ..field, right: 1e308 }, 5, 1) fails :grid_too_large
-  expect Grid.new(field, 1, Int.max_value()) fails :grid_too_large
+  expect Grid.new(oblong, each(0, -1), 1) fails :no_cells
+  expect Grid.new(oblong, 1, 0) fails :no_cells
+  expect Grid.new(Bounds { ..oblong, top: each(7.0, 6.0) }, 1, 1) fails :no_cells
+  expect Grid.new(Bounds { ..oblong, left: F64.nan() }, 1, 1) fails :not_finite(_)
+  expect Grid.new(Bounds { ..oblong, top: F64.infinity() }, 1, 1) fails :not_finite(_)
+  expect Grid.new(Bounds { ..oblong, right: 1e308 }, 5, 1) fails :grid_too_large
+  expect Grid.new(oblong, 1, Int.max_value()) fails :grid_too_large
 }

@@ -1,6 +1,6 @@
 import ../geometry/unit { unit_of }
 import ../ground/ground { Ground }
-import ../tests/samples { at, averages, mean, patchwork, plot, regions }
+import ../tests/samples { at, averages, close_pairs, mean, patchwork, plot, regions }
 import ./chance
 
 fn sample(
@@ -13,15 +13,6 @@ fn sample(
 ) -> List<Point> {
   var rng = random.new(seed)
   draw(region, map, unit_of(unit), model, effort, edit rng)
-}
-
-fn close_pairs(points: [Point], limit: F64) -> Int {
-  var pairs = 0
-  for i, a in points {
-    pairs += points[..i].count(b => (a.x - b.x).hypot(a.y - b.y) < limit)
-  }
-
-  pairs
 }
 
 test "points are inside and apart, however crowded" (seed: Int, shape: u8, size: u8, power: u8) {

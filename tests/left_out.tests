@@ -1,10 +1,10 @@
 // Observed points that rounding to a unit put outside the region, or on weight 0.
 
 import pointpatterns { DensityMap, Point, Region, Report, TestOptions }
-import random { Rng }
-import ./samples { at, averages, ring }
-
-const brief = TestOptions { simulations: 19, distances: [0.5, 1.0, 1.5, 2.0, 3.0] }
+import random
+import ./samples {
+  Lattice, any_region, at, averages, brief, by_hand, field, halves, recorded, ring,
+}
 
 fn round_plot() -> Region { Region.disc(at(0.0, 0.0), 12.62) }
 fn trees() -> List<Point> { ring([(0, 0), (13, 0), (3, 4), (9, 9), (-5, 2)]) }
@@ -54,8 +54,7 @@ test "a border that's just half a unit away has no area within reach, in any uni
   }
 }
 
-fn field() -> Region { Region.rectangle(0.0, 0.0, 100.0, 100.0) }
-fn bare_right() -> DensityMap { DensityMap.new(field().bounds, [[1.0, 0.0]]) }
+fn bare_right() -> DensityMap { halves(1.0, 0.0) }
 
 fn test_beside_bare(points: [Point], seed: Int) -> Report {
   pointpatterns.test_pattern(field(), points, seed, brief, bare_right(), 1.0)
@@ -84,7 +83,7 @@ test "rounded chance beside weight 0 is never refused, and is significant about 
   set_time_limit(120s)
   alarms = List.filled_by(300, seed => {
     fallen = pointpatterns.draw_exactly_on_map(field(), 200, seed, bare_right())
-    report = test_beside_bare(fallen.map(point => at(point.x.round(), point.y.round())), seed)
+    report = test_beside_bare(fallen.map(point => by_hand(point, 1.0)), seed)
     F64(Int(report.is_significant))
   })
 
@@ -97,52 +96,33 @@ test "no multiple on a slanted edge is refused" {
   expect pointpatterns.test_pattern(triangle, on_edge, 1, brief, unit: 0.1) succeeds
 }
 
-// Its corners are at tenths, so its border often passes through multiples, or halfway between them.
-fn any_region(edit rng: Rng) -> Region {
-  origin = [0.0, -7.0, 6e6][rng.below(3)]
-  corners = List.filled_by(rng.between(3, 5), _ => {
-    at(origin + 0.1 * F64(rng.below(41)), origin + 0.1 * F64(rng.below(41)))
-  })
-
-  (a, b) = (corners[0], corners[1])
-  match rng.below(3) {
-    0 => Region.rectangle(min(a.x, b.x), min(a.y, b.y), max(a.x, b.x), max(a.y, b.y))
-    1 => Region.disc(a, 0.1 * F64(rng.between(1, 20)))
-    else => Region.polygon(corners)
-  }
-}
-
+// The corners are at tenths, so a border often passes through multiples, or halfway between them.
 test "chance points that are rounded by hand are never refused for where that put them" (
   seed: Int,
 ) {
   var rng = random.new(seed)
-  region = any_region(edit rng) catch :no_area | :tangled_polygon { return }
+  origin = [0.0, -7.0, 6e6][rng.below(3)]
+  corners = Lattice { origin, step: 0.1, steps: 40 }.any_corners(5, edit rng)
+  radius = 0.1 * F64(rng.between(1, 20))
+  region = any_region(corners, corners[0], radius, edit rng) else return
   map = DensityMap.new(
     region.bounds,
     List.filled_by(4, _ => List.filled_by(4, _ => F64(rng.below(3)))),
   )
   fallen = pointpatterns.draw_exactly_on_map(region, 30, seed, map) catch :no_weight { return }
-  (parts, given): (F64, DensityMap?) =
-    ([1.0, 2.0, 5.0, 10.0][rng.below(4)], if rng.chance(0.5) { map } else { none })
-  points =
-    fallen.map(point => at((point.x * parts).round() / parts, (point.y * parts).round() / parts))
-
-  remaining =
-    points.filter(point => region.contains(point) and (given?.weight_at(point) else 1.0) > 0.0)
+  (unit, given): (F64, DensityMap?) =
+    ([1.0, 0.5, 0.2, 0.1][rng.below(4)], if rng.chance(0.5) { map } else { none })
+  points = fallen.map(point => by_hand(point, unit))
+  remaining = recorded(fallen, region, given, unit)
   if remaining.size < 2 {
     expect pointpatterns.test_pattern(
-      region,
-      points,
-      seed,
-      brief,
-      given,
-      1.0 / parts,
+      region, points, seed, brief, given, unit,
     ) fails :too_few_points
     return
   }
 
-  report = pointpatterns.test_pattern(region, points, seed, brief, given, 1.0 / parts)
-  plain = pointpatterns.test_pattern(region, remaining, seed, brief, given, 1.0 / parts)
+  report = pointpatterns.test_pattern(region, points, seed, brief, given, unit)
+  plain = pointpatterns.test_pattern(region, remaining, seed, brief, given, unit)
   expect report == Report { ..plain, left_out: report.left_out }
   expect report.left_out.map(i => points[i]) == points.filter(point => not remaining.has(point))
 }

@@ -5,28 +5,13 @@ import pointpatterns {
   Spacing, TestOptions,
 }
 import random
-import ./samples { at, averages, mean, patchwork, regions, ring }
-
-fn field() -> Region { Region.rectangle(0.0, 0.0, 100.0, 100.0) }
-
-// The weight is `left` up to x = 50, and `right` from there on.
-fn halves(left: F64, right: F64) -> DensityMap { DensityMap.new(field().bounds, [[left, right]]) }
-
-// Rounds as a user would, to a unit that goes into 1 a whole number of times.
-fn by_hand(point: Point, unit: F64) -> Point {
-  parts = (1.0 / unit).round()
-  at((point.x * parts).round() / parts, (point.y * parts).round() / parts)
+import ./samples {
+  Lattice, any_region, at, averages, brief, by_hand, close_pairs, field, groves, halves, mean,
+  patchwork, recorded, regions, ring, soft_spacing,
 }
 
 fn are_multiples(points: [Point], unit: F64) -> Bool {
   points.all(point => point == by_hand(point, unit))
-}
-
-// Rounds points by hand, and leaves out those that are then off the region or on weight 0.
-fn recorded(points: [Point], region: Region, map: DensityMap?, unit: F64) -> List<Point> {
-  points
-    .map(point => by_hand(point, unit))
-    .filter(point => region.contains(point) and (map?.weight_at(point) else 1.0) > 0.0)
 }
 
 fn map_or_none() -> DensityMap? {
@@ -132,19 +117,9 @@ test "a unit of any size gives a fixed count at once, if the region has a multip
 test "a fixed count is only refused where no free point is recorded" (seed: Int) {
   var rng = random.new(seed)
   (origin, unit) = ([0.0, -7.0, 6e6][rng.below(3)], [1.0, 0.5, 0.2][rng.below(3)])
-  corners = List.filled_by(rng.between(3, 5), _ => {
-    at(origin + 0.1 * F64(rng.below(21)), origin + 0.1 * F64(rng.below(21)))
-  })
-
-  (a, b) = (corners[0], corners[1])
-  region = match rng.below(3) {
-    0 => Region.rectangle(min(a.x, b.x), min(a.y, b.y), max(a.x, b.x), max(a.y, b.y))
-    1 => Region.disc(a, 0.1 * F64(rng.between(1, 9)))
-    else => Region.polygon(corners)
-  } catch :no_area | :tangled_polygon {
-    return
-  }
-
+  corners = Lattice { origin, step: 0.1, steps: 20 }.any_corners(5, edit rng)
+  radius = 0.1 * F64(rng.between(1, 9))
+  region = any_region(corners, corners[0], radius, edit rng) else return
   weights = [0.0, 1e-200, 1.0]
   rows = List.filled_by(4, _ => List.filled_by(4, _ => weights[rng.below(3)]))
   map: DensityMap? = if rng.chance(0.5) { DensityMap.new(region.bounds, rows) } else { none }
@@ -165,8 +140,6 @@ test "a fixed count is only refused where no free point is recorded" (seed: Int)
 
   expect points.size == 8 and points == recorded(points, region, map, unit)
 }
-
-const groves = Clusters { parent_density: 0.003, mean_offspring: 10.0, spread: :gaussian(2.0) }
 
 test "offspring are rounded, and their parents aren't" {
   draws =
@@ -218,17 +191,10 @@ fn check_alike(
   expect averages(pairs.map(((a, b)) => F64(close_pairs(a, 2.1) - close_pairs(b, 2.1))), 0.0)
 }
 
-fn close_pairs(points: [Point], limit: F64) -> Int {
-  var pairs = 0
-  for i, a in points { pairs += points[..i].count(b => a.distance_to(b) < limit) }
-  pairs
-}
-
-const shade = Spacing { activity: 0.05, repulsion: Repulsion { range: 5.0, factor: 0.5 } }
-
 test "spaced points with a unit are as many as with none" {
   set_time_limit(120s)
-  patterns = List.filled_by(40, seed => pointpatterns.draw_spaced(field(), shade, seed, unit: 0.1))
+  patterns =
+    List.filled_by(40, seed => pointpatterns.draw_spaced(field(), soft_spacing, seed, unit: 0.1))
   expect mean(patterns.map(points => F64(points.size))).is_near(206.0, 4.0)
   expect patterns.all(points => are_multiples(points, 0.1))
 }
@@ -273,9 +239,6 @@ test "a unit far larger than the region doesn't slow a hard minimum down" {
   model = Spacing { activity: 0.15, min_distance: 3.0 }
   expect pointpatterns.draw_spaced(field(), model, 1, Effort { sweeps: 60 }, unit: 1e100).size <= 1
 }
-
-// These keep the tests quick.
-const brief = TestOptions { simulations: 19, distances: [0.5, 1.0, 1.5, 2.0, 3.0] }
 
 fn rounded_chance(seed: Int) -> List<Point> {
   pointpatterns.draw_exactly(field(), 1000, seed).map(point => by_hand(point, 1.0))
@@ -394,7 +357,7 @@ test "every call refuses a unit that isn't a finite number above 0" {
   expect pointpatterns.draw_independent(field(), 0.01, 1, unit: unit) fails problem
   expect pointpatterns.draw_exactly_to_unit(field(), 10, 1, unit) fails problem
   expect pointpatterns.draw_clustered(field(), groves, 1, unit: unit) fails problem
-  expect pointpatterns.draw_spaced(field(), shade, 1, unit: unit) fails problem
+  expect pointpatterns.draw_spaced(field(), soft_spacing, 1, unit: unit) fails problem
   expect pointpatterns.test_pattern(
     field(),
     [at(0.0, 0.0), at(1.0, 1.0)],

@@ -4,13 +4,12 @@ import pointpatterns {
   Bounds, Clusters, DensityMap, Effort, Grid, Point, Problem, Region, Side, Spacing, TestOptions,
 }
 import random
-import ./samples { at, averages, park, patchwork, regions, ring }
+import ./samples {
+  Lattice, any_region, at, averages, brief, field, groves, halves, hard_spacing, park, patchwork,
+  regions, ring,
+}
 
-fn field() -> Region { Region.rectangle(0.0, 0.0, 100.0, 100.0) }
 fn left_half() -> Region { Region.rectangle(0.0, 0.0, 50.0, 100.0) }
-
-// The weight is `left` up to x = 50, and `right` from there on.
-fn halves(left: F64, right: F64) -> DensityMap { DensityMap.new(field().bounds, [[left, right]]) }
 
 // A map of the field with `size` columns and rows, whose weights come from their column and row.
 fn map_by(size: Size, weight: fn(Int, Int) -> F64) -> DensityMap {
@@ -45,8 +44,6 @@ test "a speck of the region that has all of the weight is drawn in at once" {
   expect points.all(point => point.distance_to(at(20.0, 10.0)) < 1e-8 and point.x < 20.0)
 }
 
-const groves = Clusters { parent_density: 0.003, mean_offspring: 10.0, spread: :gaussian(2.0) }
-
 test "offspring follow the weight where they land, and their parents may stand on weight 0" {
   map = halves(0.0, 2.0)
   draws = List.filled_by(500, seed => pointpatterns.draw_clustered(field(), groves, seed, map))
@@ -65,14 +62,12 @@ test "a weight that calls for too large a family is refused, however few parents
   expect pointpatterns.draw_clustered(field(), rare, 1, halves(1.0, 1e20)) fails :too_many_points
 }
 
-const shade = Spacing { activity: 0.05, min_distance: 3.0 }
-
 test "spaced points keep off weight 0, and keep apart across a change of weight" {
   seed = each(0..3)
-  one_sided = pointpatterns.draw_spaced(field(), shade, seed, map: halves(0.0, 2.0))
+  one_sided = pointpatterns.draw_spaced(field(), hard_spacing, seed, map: halves(0.0, 2.0))
   expect one_sided.size > 100 and one_sided.all(point => point.x >= 50.0)
 
-  points = pointpatterns.draw_spaced(field(), shade, seed, map: halves(1.0, 10.0))
+  points = pointpatterns.draw_spaced(field(), hard_spacing, seed, map: halves(1.0, 10.0))
   expect 0 < points.count(point => point.x < 50.0) < points.count(point => point.x >= 50.0)
   expect points.all(a => points.count(b => a.distance_to(b) < 3.0) == 1)
 }
@@ -80,8 +75,9 @@ test "spaced points keep off weight 0, and keep apart across a change of weight"
 test "a weight of 2 everywhere is the same as twice the activity" {
   (map, effort) = (halves(2.0, 2.0), Effort { sweeps: 60 })
   extra = List.filled_by(30, seed => {
-    doubled = pointpatterns.draw_spaced(field(), Spacing { ..shade, activity: 0.1 }, seed, effort)
-    F64(pointpatterns.draw_spaced(field(), shade, seed, effort, map).size - doubled.size)
+    doubled =
+      pointpatterns.draw_spaced(field(), Spacing { ..hard_spacing, activity: 0.1 }, seed, effort)
+    F64(pointpatterns.draw_spaced(field(), hard_spacing, seed, effort, map).size - doubled.size)
   })
 
   expect averages(extra, 0.0)
@@ -102,20 +98,24 @@ test "an observed point on weight 0 is refused" {
   expect pointpatterns.test_pattern(field(), points, 1, map: map) fails :point_on_zero_weight(1)
 }
 
-// These keep the tests quick.
-const brief = TestOptions { simulations: 19, distances: [1.0, 2.0, 4.0, 6.0, 8.0] }
+// These distances suit a few hundred points in the field.
+const far_reaching = TestOptions { ..brief, distances: [1.0, 2.0, 4.0, 6.0, 8.0] }
 
 test "chance on a map is significant about 5 times in 100, and nearly always without the map" {
   set_time_limit(120s)
   map = halves(1.0, 4.0)
   patterns = List.filled_by(200, seed => pointpatterns.draw_exactly_on_map(field(), 300, seed, map))
   alarms = List.filled_by(200, seed => {
-    F64(Int(pointpatterns.test_pattern(field(), patterns[seed], seed, brief, map).is_significant))
+    F64(
+      Int(
+        pointpatterns.test_pattern(field(), patterns[seed], seed, far_reaching, map).is_significant
+      )
+    )
   })
 
   expect averages(alarms, 0.05)
 
-  options = TestOptions { ..brief, side: :clumped }
+  options = TestOptions { ..far_reaching, side: :clumped }
   expect patterns[..20].count(
     p => pointpatterns.test_pattern(field(), p, 1, options).is_significant
   ) >= 19
@@ -133,7 +133,7 @@ test "chance on a map with gaps is called significant as often as the level says
 }
 
 test "clumps and spacing still stand out against their map" {
-  (map, options) = (halves(0.5, 2.0), TestOptions { ..brief, simulations: 99 })
+  (map, options) = (halves(0.5, 2.0), TestOptions { ..far_reaching, simulations: 99 })
   clumps = pointpatterns.draw_clustered(field(), groves, 1, map).points()
   report = pointpatterns.test_pattern(field(), clumps, 1, options, map)
   expect report.scales[0].departure == :clumped
@@ -142,7 +142,7 @@ test "clumps and spacing still stand out against their map" {
   expect report == pointpatterns.test_pattern(field(), clumps, 1, options, map)
   expect report != pointpatterns.test_pattern(field(), clumps, 2, options, map)
 
-  spaced = pointpatterns.draw_spaced(field(), shade, 1, map: map)
+  spaced = pointpatterns.draw_spaced(field(), hard_spacing, 1, map: map)
   expect pointpatterns.test_pattern(field(), spaced, 1, options, map).scales[0].departure == :spaced
 }
 
@@ -167,7 +167,7 @@ fn thinned_to_trend(points: [Point], seed: Int) -> List<Point> {
 
 test "within cells, a trend is significant about 5 times in 100, and clusters on it nearly always" {
   set_time_limit(120s)
-  (grid, options) = (Grid.new(field().bounds, 5, 5), TestOptions { ..brief, side: :clumped })
+  (grid, options) = (Grid.new(field().bounds, 5, 5), TestOptions { ..far_reaching, side: :clumped })
   alarms = List.filled_by(200, seed => {
     points = thinned_to_trend(pointpatterns.draw_exactly(field(), 600, seed), seed)[..300]
     F64(Int(pointpatterns.test_within_cells(field(), points, grid, seed, options).is_significant))
@@ -203,9 +203,9 @@ test "points whose cell has no area in the region tie with every simulation" {
 
 test "a test within cells repeats with its seed, and refuses what it can't judge" {
   (points, grid) = (pointpatterns.draw_exactly(field(), 50, 1), Grid.new(field().bounds, 2, 2))
-  report = pointpatterns.test_within_cells(field(), points, grid, 1, brief)
-  expect report == pointpatterns.test_within_cells(field(), points, grid, 1, brief)
-  expect report != pointpatterns.test_within_cells(field(), points, grid, 2, brief)
+  report = pointpatterns.test_within_cells(field(), points, grid, 1, far_reaching)
+  expect report == pointpatterns.test_within_cells(field(), points, grid, 1, far_reaching)
+  expect report != pointpatterns.test_within_cells(field(), points, grid, 2, far_reaching)
 
   wider = Region.rectangle(0.0, 0.0, 101.0, 100.0)
   expect pointpatterns.test_within_cells(wider, points, grid, 1) fails :grid_too_small
@@ -217,7 +217,7 @@ fn check_refused(region: Region, map: DensityMap, problem: Problem) {
   expect pointpatterns.draw_independent(region, 0.01, 1, map) fails problem
   expect pointpatterns.draw_exactly_on_map(region, 0, 1, map) fails problem
   expect pointpatterns.draw_clustered(region, groves, 1, map) fails problem
-  expect pointpatterns.draw_spaced(region, shade, 1, map: map) fails problem
+  expect pointpatterns.draw_spaced(region, hard_spacing, 1, map: map) fails problem
 
   pair = ring([(50, 10), (50, 12)])
   expect pointpatterns.ripley_k(region, pair, [1.0], map) fails problem
@@ -246,18 +246,9 @@ test "a map is refused if it doesn't cover the region, or has a negative weight"
 test "any map is refused, or else can be drawn on and tested against" (seed: Int) {
   var rng = random.new(seed)
   (origin, step) = ([0.0, 100.0, 6e6][rng.below(3)], [1.0, 0.1, 1e-3][rng.below(3)])
-  corners = List.filled_by(rng.between(3, 6), _ => {
-    at(origin + step * F64(rng.below(11)), origin + step * F64(rng.below(11)))
-  })
-
-  (a, b) = (corners[0], corners[1])
-  region = match rng.below(3) {
-    0 => Region.rectangle(min(a.x, b.x), min(a.y, b.y), max(a.x, b.x), max(a.y, b.y))
-    1 => Region.disc(at(origin + 5.0 * step, origin + 5.0 * step), 5.0 * step)
-    else => Region.polygon(corners)
-  } catch :no_area | :tangled_polygon {
-    return
-  }
+  corners = Lattice { origin, step, steps: 10 }.any_corners(6, edit rng)
+  middle = at(origin + 5.0 * step, origin + 5.0 * step)
+  region = any_region(corners, middle, 5.0 * step, edit rng) else return
 
   var rows = List.filled(12, List.filled(12, 0.0))
   for _ in 0..6 {
