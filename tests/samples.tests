@@ -39,11 +39,23 @@ pub fn patchwork() -> DensityMap {
   ])
 }
 
+pub fn map_or_none() -> DensityMap? {
+  if each(false, true) { patchwork() } else { none }
+}
+
 pub fn field() -> Region { Region.rectangle(0.0, 0.0, 100.0, 100.0) }
+
+pub fn left_half() -> Region { Region.rectangle(0.0, 0.0, 50.0, 100.0) }
 
 // A map of the field, whose weight is `left` up to x = 50, and `right` from there on.
 pub fn halves(left: F64, right: F64) -> DensityMap {
   DensityMap.new(field().bounds, [[left, right]])
+}
+
+// A map of the field with `size` columns and rows, whose weights come from their column and row.
+pub fn map_by(size: Size, weight: fn(Int, Int) -> F64) -> DensityMap {
+  rows = List.filled_by(size, row => List.filled_by(size, column => weight(column, row)))
+  DensityMap.new(field().bounds, rows)
 }
 
 // Each of these models puts a few hundred points in the field.
@@ -87,6 +99,10 @@ pub fn by_hand(point: Point, unit: F64) -> Point {
   at((point.x * parts).round() / parts, (point.y * parts).round() / parts)
 }
 
+pub fn are_multiples(points: [Point], unit: F64) -> Bool {
+  points.all(point => point == by_hand(point, unit))
+}
+
 // Rounds points by hand, and leaves out those that are then off the region or on weight 0.
 pub fn recorded(points: [Point], region: Region, map: DensityMap?, unit: F64) -> List<Point> {
   points
@@ -102,6 +118,8 @@ pub fn close_pairs(points: [Point], limit: F64) -> Int {
 
   pairs
 }
+
+pub fn count_at(points: [Point], x: F64) -> F64 { F64(points.count(point => point.x == x)) }
 
 pub fn mean(samples: [F64]) -> F64 { math.sum(samples) / F64(samples.size) }
 

@@ -1,86 +1,12 @@
 // A user's calls on ground where the density varies.
 
 import pointpatterns {
-  Bounds, Clusters, DensityMap, Effort, Grid, Point, Problem, Region, Side, Spacing, TestOptions,
+  Bounds, Clusters, DensityMap, Grid, Point, Problem, Region, Side, TestOptions,
 }
 import random
 import ./samples {
-  Lattice, any_region, at, averages, brief, field, groves, halves, hard_spacing, park, patchwork,
-  regions, ring,
-}
-
-fn left_half() -> Region { Region.rectangle(0.0, 0.0, 50.0, 100.0) }
-
-// A map of the field with `size` columns and rows, whose weights come from their column and row.
-fn map_by(size: Size, weight: fn(Int, Int) -> F64) -> DensityMap {
-  rows = List.filled_by(size, row => List.filled_by(size, column => weight(column, row)))
-  DensityMap.new(field().bounds, rows)
-}
-
-test "a fixed count of points falls in proportion to the weight, in any unit" {
-  unit = each(1.0, 5e-324, 4e307)
-  points = pointpatterns.draw_exactly_on_map(field(), 100_000, 1, halves(unit, 4.0 * unit))
-  expect points.size == 100_000 and (points.count(point => point.x >= 50.0) - 80_000).abs() <= 600
-}
-
-test "a map multiplies the density of independent points" {
-  map = halves(1.0, 4.0)
-  patterns = List.filled_by(300, seed => pointpatterns.draw_independent(field(), 0.01, seed, map))
-  expect averages(patterns.map(points => F64(points.size)), 250.0)
-  expect averages(patterns.map(points => F64(points.count(point => point.x < 50.0))), 50.0)
-  expect pointpatterns.draw_independent(field(), 1.0, 1, halves(1.0, 1e300)) fails :too_many_points
-}
-
-test "weights beyond the region make no difference, however great" {
-  expect pointpatterns.draw_independent(left_half(), 0.01, 1, halves(2.0, 1e308))
-    == pointpatterns.draw_independent(left_half(), 0.01, 1, halves(2.0, 0.0))
-}
-
-test "a speck of the region that has all of the weight is drawn in at once" {
-  map = map_by(10, (column, row) => F64(Int(column == 1 and row == 0)))
-  disc = Region.disc(at(35.0, 30.0), 25.0 + 1e-9)
-  triangle = Region.polygon([at(20.0 - 1e-9, 10.0 - 1e-9), at(90.0, 30.0), at(40.0, 90.0)])
-  points = pointpatterns.draw_exactly_on_map(each(disc, triangle), 100, 1, map)
-  expect points.all(point => point.distance_to(at(20.0, 10.0)) < 1e-8 and point.x < 20.0)
-}
-
-test "offspring follow the weight where they land, and their parents may stand on weight 0" {
-  map = halves(0.0, 2.0)
-  draws = List.filled_by(500, seed => pointpatterns.draw_clustered(field(), groves, seed, map))
-  expect draws.any(families => families.parents.any(parent => parent.x < 50.0))
-
-  patterns = draws.map(families => families.points())
-  expect patterns.all(points => points.all(point => point.x >= 50.0))
-  expect averages(patterns.map(points => F64(points.size)), 300.0)
-  for from in [50.0, 70.0, 95.0] {
-    expect averages(patterns.map(points => F64(points.count(p => from <= p.x < from + 5.0))), 30.0)
-  }
-}
-
-test "a weight that calls for too large a family is refused, however few parents there are" {
-  rare = Clusters { ..groves, parent_density: 1e-30 }
-  expect pointpatterns.draw_clustered(field(), rare, 1, halves(1.0, 1e20)) fails :too_many_points
-}
-
-test "spaced points keep off weight 0, and keep apart across a change of weight" {
-  seed = each(0..3)
-  one_sided = pointpatterns.draw_spaced(field(), hard_spacing, seed, map: halves(0.0, 2.0))
-  expect one_sided.size > 100 and one_sided.all(point => point.x >= 50.0)
-
-  points = pointpatterns.draw_spaced(field(), hard_spacing, seed, map: halves(1.0, 10.0))
-  expect 0 < points.count(point => point.x < 50.0) < points.count(point => point.x >= 50.0)
-  expect points.all(a => points.count(b => a.distance_to(b) < 3.0) == 1)
-}
-
-test "a weight of 2 everywhere is the same as twice the activity" {
-  (map, effort) = (halves(2.0, 2.0), Effort { sweeps: 60 })
-  extra = List.filled_by(30, seed => {
-    doubled =
-      pointpatterns.draw_spaced(field(), Spacing { ..hard_spacing, activity: 0.1 }, seed, effort)
-    F64(pointpatterns.draw_spaced(field(), hard_spacing, seed, effort, map).size - doubled.size)
-  })
-
-  expect averages(extra, 0.0)
+  Lattice, any_region, at, averages, brief, field, groves, halves, hard_spacing, left_half, map_by,
+  park, patchwork, regions, ring,
 }
 
 test "K on a map counts each pair by its weights, in any unit" {
