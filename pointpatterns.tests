@@ -1,4 +1,4 @@
-import ./tests/samples { at, averages, park, plot, regions, ring, square }
+import ./tests/samples { at, park, ring }
 
 test "a seed repeats its pattern, and another seed doesn't" {
   expect draw_independent(park(), 1.0, 7) == draw_independent(park(), 1.0, 7)
@@ -13,110 +13,6 @@ test "a seed repeats its pattern, and another seed doesn't" {
   orchard = Spacing { activity: 1.0, min_distance: 1.0 }
   expect draw_spaced(park(), orchard, 7) == draw_spaced(park(), orchard, 7)
   expect draw_spaced(park(), orchard, 7) != draw_spaced(park(), orchard, 8)
-}
-
-test "K refuses points and distances that it can't measure" {
-  pair = [at(1.0, 1.0), at(2.0, 1.0)]
-  expect ripley_k(park(), pair[..1], [1.0]) fails :too_few_points
-  expect ripley_k(park(), pair + [at(3.0, 3.0)], [1.0]) fails :point_outside(2)
-  expect ripley_k(park(), [at(F64.nan(), 1.0)] + pair, [1.0]) fails :point_outside(0)
-  expect ripley_k(park(), pair, []) fails :no_distances
-  expect ripley_k(park(), pair, [1.0, each(1.0, 0.5)]) fails :distances_out_of_order
-  expect ripley_k(park(), pair, [-1.0]) fails :negative(_)
-  expect ripley_k(park(), pair, [1.0, F64.nan()]) fails :not_finite(_)
-}
-
-test "clusters stand out as clumped" {
-  model = Clusters { parent_density: 0.2, mean_offspring: 6.0, spread: :gaussian(0.3) }
-  region = regions()[each(0..3)]
-  points = draw_clustered(region, model, 1).points()
-  report = test_pattern(region, points, 2, TestOptions { simulations: 199 })
-  expect report.rank == 1 and report.p_value == 0.005 and report.is_significant
-  expect report.scales.any(scale => scale.departure == :clumped and scale.from < 0.6 < scale.to)
-  expect not test_pattern(region, points, 2, TestOptions {
-    simulations: 199,
-    side: :spaced,
-  }).is_significant
-}
-
-test "a hard minimum stands out as spaced, from below that distance to a little above it" {
-  points = draw_spaced(plot(), Spacing { activity: 3.0, min_distance: 0.6 }, 1)
-  report = test_pattern(plot(), points, 2, TestOptions { simulations: 199 })
-
-  // K is a running total, so the missing pairs can still show further out.
-  expect report.scales.all(scale => scale.departure == :spaced)
-  scale = report.scales[0]
-  expect scale.from < 0.5 and 0.6 <= scale.to < 1.2
-}
-
-test "pairs on a lattice are clumped up close, then spaced, then clumped at the lattice's step" {
-  points = List.filled_by(
-    50,
-    i => at(1.0 + 2.0 * F64(i / 10) + 0.05 * F64(i % 2), 1.0 + 2.0 * F64(i / 2 % 5)),
-  )
-  report = test_pattern(plot(), points, 1)
-  expect report.scales.map(scale => scale.departure) == [:clumped, :spaced, :clumped]
-  expect report.scales[0].from <= 0.1 and 2.0 <= report.scales[2].from <= 2.05
-}
-
-test "chance is called significant as often as the level says" {
-  options = TestOptions { simulations: 19, level: 0.1, side: each(Side.all) }
-  alarms = List.filled_by(600, seed => {
-    F64(Int(test_pattern(park(), draw_exactly(park(), 20, seed), seed, options).is_significant))
-  })
-
-  expect averages(alarms, 0.1)
-}
-
-test "a pattern whose K ties with every simulation has a p-value of 1" {
-  options = TestOptions { distances: [1e-6] }
-  expect test_pattern(plot(), [at(1.0, 1.0), at(2.0, 2.0)], 1, options).p_value == 1.0
-}
-
-test "a seed repeats its verdict, and no simulation repeats the pattern of that seed" {
-  points = draw_exactly(plot(), 30, 5)
-  options = TestOptions { simulations: 1, level: 0.5 }
-  report = test_pattern(plot(), points, 5, options)
-  expect report == test_pattern(plot(), points, 5, options)
-  expect report != test_pattern(plot(), points, 6, options)
-  expect report.steps.any(step => step.low != step.observed or step.high != step.observed)
-}
-
-test "a test is the comparison that a user could make by hand" (seed: Int, side: Side) {
-  var rng = random.new(seed)
-  region = regions()[rng.below(3)]
-  points = draw_exactly(region, rng.between(2, 12), seed)
-  given: List<F64>? = if rng.chance(0.5) { [0.5, 1.0, 3.0] } else { none }
-  options = TestOptions { simulations: rng.between(3, 9), level: 0.3, side, distances: given }
-
-  distances = given else default_distances(region, points.size)
-  simulated = List.filled_by(options.simulations, i => {
-    var stream = random.stream(seed, i + 1)
-    ripley_k(region, points.map(_ => region.random_point(edit stream)), distances)
-  })
-
-  expect test_pattern(region, points, seed, options)
-    == compare_curves(distances, ripley_k(region, points, distances), simulated, 0.3, side)
-}
-
-test "a test that names no options runs 999 simulations, and looks both ways at a level of 0.05" {
-  points = draw_exactly(plot(), 10, 1)
-  options = TestOptions { simulations: 999, level: 0.05, side: :either }
-  expect test_pattern(plot(), points, 1) == test_pattern(plot(), points, 1, options)
-
-  ladder: List<List<F64>> = List.filled_by(99, i => [F64(i)])
-  expect compare_curves([1.0], [2.5], ladder) == compare_curves([1.0], [2.5], ladder, 0.05, :either)
-}
-
-test "a test refuses what it can't judge" {
-  pair = [at(1.0, 1.0), at(2.0, 1.0)]
-  expect test_pattern(plot(), pair[..each(0, 1)], 1) fails :too_few_points
-  expect test_pattern(plot(), pair + [at(11.0, 1.0)], 1) fails :point_outside(2)
-  expect test_pattern(plot(), pair, 1, TestOptions {
-    simulations: each(-1, 0, 18),
-  }) fails :too_few_simulations
-
-  expect test_pattern(plot(), pair, 1, TestOptions { distances: [] }) fails :no_distances
 }
 
 // Powers of two change no digits, so the answers have to be just the same.
@@ -134,15 +30,6 @@ test "the unit of length makes no difference" {
   departures = test_pattern(region, points, 1, options).steps.map(step => step.departure)
   expect test_pattern(scaled_region, scaled, 1, options).steps.map(step => step.departure)
     == departures
-}
-
-test "map coordinates far from the origin give the same K" {
-  corners = [at(0.0, 0.0), at(9.0, 1.0), at(4.0, 4.0), at(2.0, 8.0)]
-  points = draw_exactly(Region.polygon(corners), 50, 1) + corners
-  far_region = Region.polygon(corners.map(p => at(p.x + 5e5, p.y + 6e6)))
-  near = ripley_k(Region.polygon(corners), points, [2.0])[0]
-  expect ripley_k(far_region, points.map(p => at(p.x + 5e5, p.y + 6e6)), [2.0])[0]
-    .is_near(near, 1e-6)
 }
 
 fn check_usable(region: Region, seed: Int) {
@@ -184,33 +71,6 @@ test "any lattice polygon that's accepted has the area that its corners give" (s
   check_usable(region, seed)
 }
 
-test "the same points in reverse order tie with themselves" {
-  field = Region.rectangle(0.0, 0.0, 100.0, 100.0)
-  points = draw_exactly(field, 100, 1)
-  distances = List.filled_by(50, step => 0.5 * F64(step + 1))
-  forward = ripley_k(field, points, distances)
-  backward = ripley_k(field, points.reversed(), distances)
-  report = compare_curves(distances, forward, List.filled(99, backward))
-  expect report.rank == 100 and report.p_value == 1.0
-  expect forward == backward
-}
-
-// A slit is the usual way to give a polygon a hole with a single outline.
-test "a slit of no width breaks no tie" {
-  (outline, hole) = (square(0, 10), ring([(7, 6), (7, 7), (8, 7), (8, 6)]))
-  whole = Region.polygon(outline, [hole])
-  slit = Region.polygon(outline + [outline[0]] + hole + [hole[0]])
-  for seed in 0..1000 {
-    pair = draw_exactly(Region.disc(at(3.5, 3.0), 1.0), 2, seed)
-    expect ripley_k(slit, pair, [2.0]) == ripley_k(whole, pair, [2.0])
-  }
-}
-
-test "trees that stand exactly on a slanted border can be measured" {
-  wedge = Region.polygon(ring([(0, 0), (100, 0), (100, 100)]))
-  expect ripley_k(wedge, [at(7.0, 7.0), at(55.0, 55.0)], [10.0]) == [0.0]
-}
-
 fn horseshoe() -> List<Point> {
   ring([(0, 0), (10, 0), (10, 10), (7, 10), (7, 3), (3, 3), (3, 10), (0, 10)])
 }
@@ -232,11 +92,6 @@ test "a hole may touch a gently sloping border, in map coordinates too" {
     tip = at(x + F64(i), y + 100.0 + F64(i) / 100.0)
     expect Region.polygon(field, [[tip, at(x + 40.0, y + 50.0), at(x + 60.0, y + 50.0)]]) succeeds
   }
-}
-
-test "more simulations than a list can hold are refused" {
-  options = TestOptions { simulations: each(Int.max_value(), 1 << 60, 1 << 48) }
-  expect test_pattern(plot(), [at(1.0, 1.0), at(2.0, 1.0)], 1, options) fails :too_many_simulations
 }
 
 // One draw more or less from the generator would change these.

@@ -70,6 +70,9 @@ pub const soft_spacing = Spacing {
 // These keep a test of a pattern quick.
 pub const brief = TestOptions { simulations: 19, distances: [0.5, 1.0, 1.5, 2.0, 3.0] }
 
+// These distances suit a few hundred points in the field.
+pub const far_reaching = TestOptions { ..brief, distances: [1.0, 2.0, 4.0, 6.0, 8.0] }
+
 // The places that are from 0 to `steps` steps beyond `origin`, along each axis.
 pub data Lattice { origin: F64, step: F64, steps: Int }
 

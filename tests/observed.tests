@@ -1,9 +1,54 @@
-// Observed points that rounding to a unit put outside the region, or on weight 0.
+// Which observed points a test keeps, which it leaves out, and which it refuses.
 
 import pointpatterns { DensityMap, Point, Region, Report, TestOptions }
 import random
 import ./samples {
   Lattice, any_region, at, averages, brief, by_hand, field, halves, recorded, ring,
+}
+
+test "an observed point on weight 0 is refused" {
+  (points, map) = (ring([(60, 10), (10, 10), (70, 70)]), halves(0.0, 2.0))
+  expect pointpatterns.ripley_k(field(), points, [1.0], map) fails :point_on_zero_weight(1)
+  expect pointpatterns.test_pattern(field(), points, 1, map: map) fails :point_on_zero_weight(1)
+}
+
+fn test_among_others(point: Point, unit: F64) -> Report {
+  pointpatterns.test_pattern(field(), [at(10.0, 10.0), point, at(40.0, 40.0)], 1, brief, unit: unit)
+}
+
+test "an observed point has to be within a thousandth of the unit from its multiples" {
+  tenths = [at(0.3, 0.7), at(12.1, 5.0), at(40.0, 40.0)]
+  expect pointpatterns.test_pattern(field(), tenths, 1, unit: 0.1) succeeds
+  expect test_among_others(at(20.5, 30.0), 1.0) fails :point_off_unit(1)
+  expect test_among_others(at(5.001, 4.999), 1.0) succeeds
+  expect test_among_others(each(at(5.00101, 5.0), at(5.0, 4.99899)), 1.0) fails :point_off_unit(1)
+  expect test_among_others(at(20.009, 30.0), 10.0) succeeds
+  expect test_among_others(at(20.0002, 30.0), 0.1) fails :point_off_unit(1)
+  expect test_among_others(at(12.345, 30.0), 5e-324) succeeds
+}
+
+test "an observed point is left out if it's on the ground but its multiples aren't" {
+  points = [at(10.0, 10.0), at(49.9995, 10.0), at(20.0, 20.0)]
+  expect pointpatterns.test_pattern(field(), points, 1, brief, halves(1.0, 0.0), 1.0).left_out
+    == [1]
+  narrow = Region.rectangle(0.0, 0.0, 49.9999, 100.0)
+  expect pointpatterns.test_pattern(narrow, points, 1, brief, unit: 1.0).left_out == [1]
+}
+
+test "an observed point is refused where no simulated one could be" {
+  expect test_among_others(
+    at(each(101.0, F64.nan(), F64.infinity()), 30.0),
+    1.0,
+  ) fails :point_outside(1)
+
+  // These are on a spike with no width, and the rest of the region is nearest to (0, 0).
+  spiked = Region.polygon(ring([(1, 1), (4, 1), (10, 10), (4, 1), (4, 4), (1, 4)]))
+  expect pointpatterns.test_pattern(
+    spiked,
+    List.filled(2, at(10.0, 10.0)),
+    1,
+    unit: 10.0,
+  ) fails :unit_too_coarse
 }
 
 fn round_plot() -> Region { Region.disc(at(0.0, 0.0), 12.62) }
