@@ -1,6 +1,7 @@
 import math { tau }
 import random
-import ../tests/samples { at, ring, square }
+import ../tests/samples { at, horseshoe, ring, square }
+import ./region { Region }
 
 test "a polygon may be given in either direction, with or without its first corner repeated" {
   corners = ring([(0, 0), (4, 0), (4, 1), (1, 1), (1, 3), (0, 3)])
@@ -249,4 +250,18 @@ test "turning and moving a polygon changes neither whether it's accepted nor its
 fn turned(corners: [Point], angle: F64, origin: Point) -> List<Point> {
   (cos, sin) = (angle.cos(), angle.sin())
   corners.map(p => at(origin.x + (p.x * cos - p.y * sin), origin.y + (p.x * sin + p.y * cos)))
+}
+
+test "a hole whose edges cross is refused, even if one of its loops lies in a bay" {
+  bow_tie = ring([(3, 5), (7, 5), (2, 0), (8, 0)])
+  expect Region.polygon(horseshoe(), [bow_tie]) fails :tangled_polygon
+}
+
+test "a hole may touch a gently sloping border, in map coordinates too" {
+  (x, y) = each((0.0, 0.0), (500_000.0, 6_000_000.0))
+  field = ring([(0, 0), (100, 0), (100, 101), (0, 100)]).map(p => at(x + p.x, y + p.y))
+  for i in 1..100 {
+    tip = at(x + F64(i), y + 100.0 + F64(i) / 100.0)
+    expect Region.polygon(field, [[tip, at(x + 40.0, y + 50.0), at(x + 60.0, y + 50.0)]]) succeeds
+  }
 }

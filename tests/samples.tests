@@ -17,6 +17,10 @@ pub fn square(low: Int, high: Int) -> List<Point> {
   ring([(low, low), (high, low), (high, high), (low, high)])
 }
 
+pub fn horseshoe() -> List<Point> {
+  ring([(0, 0), (10, 0), (10, 10), (7, 10), (7, 3), (3, 3), (3, 10), (0, 10)])
+}
+
 // A square of side 10 with a notch and a hole, and with slanted edges.
 pub fn park() -> Region {
   outline = ring([(0, 0), (10, 0), (10, 7), (6, 5), (7, 10), (0, 10)])
@@ -44,7 +48,6 @@ pub fn map_or_none() -> DensityMap? {
 }
 
 pub fn field() -> Region { Region.rectangle(0.0, 0.0, 100.0, 100.0) }
-
 pub fn left_half() -> Region { Region.rectangle(0.0, 0.0, 50.0, 100.0) }
 
 // A map of the field, whose weight is `left` up to x = 50, and `right` from there on.

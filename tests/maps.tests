@@ -1,9 +1,10 @@
-// A user's calls on ground where the density varies.
+// Which maps the calls accept, and where the lines of a map or a grid are.
 
-import pointpatterns { Bounds, DensityMap, Problem, Region, TestOptions }
+import pointpatterns { Bounds, Cell, DensityMap, Grid, Point, Problem, Region, TestOptions }
 import random
 import ./samples {
-  Lattice, any_region, at, field, groves, halves, hard_spacing, left_half, map_by, ring,
+  Lattice, any_region, at, brief, count_at, field, groves, halves, hard_spacing, left_half, map_by,
+  ring,
 }
 
 fn check_refused(region: Region, map: DensityMap, problem: Problem) {
@@ -65,4 +66,19 @@ test "any map is refused, or else can be drawn on and tested against" (seed: Int
   expect points.all(point => region.contains(point) and map.weight_at(point) > 0.0)
   expect points[0].distance_to(points[1]) > 1e-6 * step
   expect pointpatterns.test_pattern(region, points, seed, options, map) succeeds
+}
+
+test "a point on the line at 6.3, over a side of 8.4, is in the cell to its right, or above" {
+  square = Region.rectangle(0.0, 0.0, 8.4, 8.4)
+  bare_right = DensityMap.new(square.bounds, [[1.0, 1.0, 1.0, 0.0]])
+  expect count_at(pointpatterns.draw_exactly_to_unit(square, 1000, 1, 0.1, bare_right), 6.3) == 0.0
+
+  bare_left = DensityMap.new(square.bounds, [[0.0, 0.0, 0.0, 1.0]])
+  (points, unit): (List<Point>, F64?) = ([at(6.3, 1.0), at(7.0, 2.0)], each(0.1, none))
+  expect bare_left.weight_at(at(6.3, 1.0)) == 1.0
+  expect pointpatterns.test_pattern(square, points, 1, brief, bare_left, unit).left_out == []
+
+  grid = Grid.new(square.bounds, 4, 4)
+  expect grid.cell_of(at(6.3, 6.3)) == Cell { column: 3, row: 3 }
+  expect grid.cell_of(at(6.2999, 6.2999)) == Cell { column: 2, row: 2 }
 }
