@@ -2,7 +2,7 @@
 
 import pointpatterns { DensityMap, Effort, Point, Region, Report, Repulsion, Spacing, TestOptions }
 import random { Rng }
-import ./samples { at }
+import ./samples { at, field, halves }
 
 fn square_of(side: F64) -> Region { Region.rectangle(0.0, 0.0, side, side) }
 
@@ -47,6 +47,13 @@ test "with a unit of 0.1, a neighbor at exactly the distance counts, and no furt
 
   far = Region.rectangle(500_000.0, 4_649_776.0, 500_100.0, 4_649_876.0)
   expect k_in_tenths(far, at(500_010.0, 4_649_800.1), at(500_010.0, 4_649_800.4), 0.3) == 10_000.0
+}
+
+test "on a map too, a neighbor at exactly the distance counts" {
+  points = [at(49.7, 50.0), at(50.0, 50.0), at(50.0, 50.4)]
+  options = TestOptions { distances: [0.2, 0.3, 0.4, 0.5] }
+  report = pointpatterns.test_pattern(field(), points, 7, options, halves(1.0, 4.0), 0.1)
+  expect report.steps.map(step => step.observed.round_to(2)) == [0.0, 4444.44, 5555.56, 10_000.0]
 }
 
 test "a tested distance that misses a pair's by under 1e-12 of itself is equal to it" {

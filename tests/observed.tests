@@ -3,7 +3,7 @@
 import pointpatterns { DensityMap, Point, Region, Report, TestOptions }
 import random
 import ./samples {
-  Lattice, any_region, at, averages, brief, by_hand, field, halves, recorded, ring,
+  Lattice, any_region, at, averages, brief, by_hand, field, halves, recorded, ring, square,
 }
 
 test "an observed point on weight 0 is refused" {
@@ -70,6 +70,48 @@ test "a point that rounding can't explain is refused by its own index" {
     trees() + [at(each(F64.nan(), F64.infinity(), 1e300), 0.0)]
   ) fails :point_outside(5)
   expect pointpatterns.test_pattern(round_plot(), trees(), 1) fails :point_outside(1)
+}
+
+test "points that were rounded into a hole are listed, even twice, and one further in is refused" {
+  hole = [at(39.7, 39.7), at(60.3, 39.7), at(60.3, 60.3), at(39.7, 60.3)]
+  region = Region.polygon(square(0, 100), [hole])
+  points = ring([(40, 50), (10, 10), (40, 50), (20, 20), (60, 60)])
+  plain = pointpatterns.test_pattern(region, ring([(10, 10), (20, 20)]), 7, unit: 1.0)
+  expect pointpatterns.test_pattern(region, points, 7, unit: 1.0)
+    == Report { ..plain, left_out: [0, 2, 4] }
+
+  with_stray = points + [at(41.0, 50.0)]
+  expect pointpatterns.test_pattern(region, with_stray, 7, unit: 1.0) fails :point_outside(5)
+}
+
+// Returns the words in which a test beside weight 0 is refused, if it is.
+fn refusal_of(points: [Point], level: F64 = 0.05) -> Text? {
+  _ = pointpatterns.test_pattern(
+    field(),
+    points,
+    7,
+    TestOptions { level },
+    bare_right(),
+    1.0,
+  ) catch e {
+    return "{e}"
+  }
+
+  none
+}
+
+test "a refusal is for the level first, then the multiples, the region and the weight" {
+  points = [at(10.0, 10.0), at(70.0, 10.0), at(120.0, 10.0), at(20.5, 10.0)]
+  expect refusal_of(points, level: 0.0) == "the level has to be between 0 and 1"
+  expect refusal_of(points)
+    == "the point at index 3 has a coordinate that isn't a multiple of the unit"
+  expect refusal_of(points[..3]) == "the point at index 2 isn't in the region"
+  expect refusal_of(points[..2]) == "the point at index 1 is where the map's weight is 0"
+}
+
+test "a list of one point is too short, even if that point would be refused" {
+  expect test_trees(ring([(10, 9)])) fails :too_few_points
+  expect pointpatterns.ripley_k(round_plot(), ring([(10, 9)]), [1.0]) fails :too_few_points
 }
 
 test "two points have to remain" {

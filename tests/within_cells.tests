@@ -1,8 +1,8 @@
 // Testing a pattern within the cells of a grid.
 
-import pointpatterns { Clusters, Grid, Point, Region, TestOptions }
+import pointpatterns { Bounds, Clusters, Grid, Point, Region, TestOptions }
 import random
-import ./samples { averages, far_reaching, field, left_half, patchwork, regions, ring }
+import ./samples { at, averages, far_reaching, field, left_half, patchwork, regions, ring }
 
 // Thins points to a density that rises steadily from 1 at x = 0 to 3 at x = 100.
 fn thinned_to_trend(points: [Point], seed: Int) -> List<Point> {
@@ -43,6 +43,14 @@ test "chance within cells is called significant as often as the level says" {
 test "points whose cell has no area in the region tie with every simulation" {
   (points, grid) = (ring([(50, 10), (50, 12), (50, 40)]), Grid.new(field().bounds, 2, 1))
   report = pointpatterns.test_within_cells(left_half(), points, grid, 1)
+  expect report.rank == 1000 and report.p_value == 1.0
+}
+
+test "points on a side at 6.3 tie with every simulation, where a grid over 8.4 has a line" {
+  region = Region.rectangle(0.0, 0.0, 6.3, 8.4)
+  grid = Grid.new(Bounds { left: 0.0, bottom: 0.0, right: 8.4, top: 8.4 }, 4, 4)
+  points = [at(6.3, 1.0), at(6.3, 2.0), at(6.3, 5.0)]
+  report = pointpatterns.test_within_cells(region, points, grid, 7)
   expect report.rank == 1000 and report.p_value == 1.0
 }
 
