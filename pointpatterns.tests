@@ -19,15 +19,18 @@ test "a seed repeats its pattern, and another seed doesn't" {
 }
 
 // Powers of two change no digits, so the answers have to be just the same.
-test "the unit of length makes no difference" {
-  unit = F64(2).powi(each(-400, -20, 30, 400))
+test "scaling every length makes no difference" {
+  scale = F64(2).powi(each(-400, -20, 30, 400))
   corners = [at(0.0, 0.0), at(9.0, 1.0), at(4.0, 4.0), at(2.0, 8.0)]
   region = Region.polygon(corners)
-  scaled_region = Region.polygon(corners.map(p => at(p.x * unit, p.y * unit)))
+  scaled_region = Region.polygon(corners.map(p => at(p.x * scale, p.y * scale)))
   points = draw_spaced(region, Spacing { activity: 4.0, min_distance: 0.5 }, 1)
-  scaled =
-    draw_spaced(scaled_region, Spacing { activity: 4.0 / unit / unit, min_distance: 0.5 * unit }, 1)
-  expect scaled == points.map(p => at(p.x * unit, p.y * unit))
+  scaled = draw_spaced(
+    scaled_region,
+    Spacing { activity: 4.0 / scale / scale, min_distance: 0.5 * scale },
+    1,
+  )
+  expect scaled == points.map(p => at(p.x * scale, p.y * scale))
 
   options = TestOptions { simulations: 39 }
   departures = test_pattern(region, points, 1, options).steps.map(step => step.departure)

@@ -13,9 +13,10 @@ import ../problem { Problem, check_not_negative }
 // infinite.
 const least_share = 0.01
 
-// Weights are added up as whole numbers of these parts. A sum of floats would depend on the order
-// of the points, and its last digit could then break a tie in favor of significance. A part is also
-// coarse enough that a whole weight stays whole, despite the rounding in its angles.
+// Border corrections are added up as whole numbers of these parts. A sum of floats would depend on
+// the order of the points, and its last digit could then break a tie in favor of significance. A
+// part is also coarse enough that a whole correction stays whole, despite the rounding in its
+// angles.
 const parts_per_neighbor = F64(1 << 40)
 
 // This keeps a mass's square from overflowing. Only one point can reach it, and the pairs without
@@ -50,17 +51,17 @@ pub fn curve(
     for center in cell {
       border = border_near(region, center, ruler.reach)
       ruler.each_neighbor(grid, center, (distance, step, _, _) => {
-        added[step] += weight_of(border.share_inside(distance))
+        added[step] += correction_of(border.share_inside(distance))
       })
 
-      added[0] -= weight_of(1.0)  // The point found itself too.
+      added[0] -= correction_of(1.0)  // The point found itself too.
     }
   }
 
   pairs = F64(points.size) * F64(points.size - 1)
   var values = List<F64>(), total = i128(0)
-  for weight in added {
-    total += weight
+  for parts in added {
+    total += parts
     values.push(F64(total) / parts_per_neighbor / pairs * region.area)
   }
 
@@ -120,7 +121,7 @@ fn curve_on_map(region: Region, map: DensityMap, grid: NeighborGrid, ruler: Rule
       border = border_near(region, center, ruler.reach)
       ruler.each_neighbor(grid, center, (distance, step, cell, index) => {
         if cell == own_cell and index == own_index { return }
-        correction = F64(weight_of(border.share_inside(distance))) / parts_per_neighbor
+        correction = F64(correction_of(border.share_inside(distance))) / parts_per_neighbor
         added[step].add_product(correction * mass, masses[cell][index])
       })
     }
@@ -136,12 +137,12 @@ fn curve_on_map(region: Region, map: DensityMap, grid: NeighborGrid, ruler: Rule
   values
 }
 
-// Returns 1 over each point's weight, laid out like the grid's cells. Their unit cancels out of K,
+// Returns 1 over each point's weight, laid out like the grid's cells. Their scale cancels out of K,
 // and is chosen to make the second greatest 1, so that the pairs that matter can't underflow.
 fn masses_of(grid: NeighborGrid, map: DensityMap) -> List<List<F64>> {
   weights = grid.cells.map(cell => cell.map(point => map.weight_at(point)))
-  unit = weights.flatten().sorted_by(weight => weight)[1]
-  weights.map(cell => cell.map(weight => min(unit / weight, greatest_mass)))
+  second_least = weights.flatten().sorted_by(weight => weight)[1]
+  weights.map(cell => cell.map(weight => min(second_least / weight, greatest_mass)))
 }
 
 // Adds up the product of each ordered pair. That's the square of the sum, less each one's own
@@ -168,8 +169,9 @@ fn sum_over_pairs(masses: [F64]) -> F64 {
   total.value()
 }
 
-// Returns a neighbor's weight to the nearest part, given the share of its circle that's inside.
-fn weight_of(share: F64) -> Int {
+// Returns how many neighbors one stands in for, in parts, given the share of its circle that's
+// inside.
+fn correction_of(share: F64) -> Int {
   parts = parts_per_neighbor / max(share, least_share)
   (parts + 0.5).to_int() else panic("a neighbor stands in for at most 100")
 }

@@ -3,17 +3,17 @@
 import ./point { Bounds, Point }
 
 // The cells go row by row. A point has to be put in the one that `cell_of` gives.
-pub type NeighborGrid { pub cells: List<List<Point>>, across: Axis, up: Axis }
+pub type NeighborGrid { pub cells: List<List<Point>>, across: Stretch, up: Stretch }
 
 // A stretch of one axis, cut into `count` equal parts.
-type Axis { start: F64, step: F64, count: Int } where count >= 1
+type Stretch { start: F64, step: F64, count: Int } where count >= 1
 
 // Makes about `cell_count` empty cells, or fewer if they'd be narrower than `shortest_side`.
 pub fn NeighborGrid.new(bounds: Bounds, cell_count: F64, shortest_side: F64) -> NeighborGrid {
   most = cell_count.to_int_clamped(1)
   side = max(shortest_side, (bounds.area() / F64(most)).sqrt())
-  across = Axis.new(bounds.left, bounds.width(), side, most)
-  up = Axis.new(bounds.bottom, bounds.height(), side, most)
+  across = Stretch.new(bounds.left, bounds.width(), side, most)
+  up = Stretch.new(bounds.bottom, bounds.height(), side, most)
   NeighborGrid { cells: List.filled(across.count * up.count, List<Point>()), across, up }
 }
 
@@ -55,12 +55,12 @@ pub inline fn NeighborGrid.each_neighbor(
   }
 }
 
-fn Axis.new(start: F64, length: F64, shortest_step: F64, most: Int) -> Axis {
+fn Stretch.new(start: F64, length: F64, shortest_step: F64, most: Int) -> Stretch {
   count = (length / shortest_step).to_int_clamped(1, most)
-  Axis { start, step: length / F64(count), count }
+  Stretch { start, step: length / F64(count), count }
 }
 
 // The parts at the two ends also take whatever is beyond them.
-fn Axis.part_of(self, position: F64) -> Int {
+fn Stretch.part_of(self, position: F64) -> Int {
   ((position - @start) / @step).to_int_clamped(0, @count - 1)
 }

@@ -5,14 +5,14 @@ import random { Rng }
 import ../problem { Problem }
 import ./enclosure { Enclosure, sides_of, x_at }
 import ./point { Bounds, Point, Slack, check_bounds, check_point }
-import ./trapezoid { Side, Trapezoid }
+import ./trapezoid { Flank, Trapezoid }
 
 // The inside of the polygon is on an edge's left.
 pub data Edge { from: Point, to: Point }
 
 // Going to the right across a strip, `depth_change` is 1 at an edge that leads in, and else -1.
 // `play` is how far to the left or right rounding may have moved the edge.
-type Crossing { side: Side, depth_change: Int, play: F64 }
+type Crossing { flank: Flank, depth_change: Int, play: F64 }
 
 pub type Polygon {
   pub readonly bounds: Bounds,
@@ -152,14 +152,14 @@ fn cut_into_trapezoids(edges: [Edge], slack: Slack) -> List<Trapezoid> fails Pro
     // Moving a nearly level edge up a little moves it a long way across.
     play = slack.across + slack.up * (high.x - low.x).abs() / (high.y - low.y)
     for k in levels.partition_point(y => y < low.y)..levels.partition_point(y => y < high.y) {
-      side = Side { bottom_x: x_at(low, high, levels[k]), top_x: x_at(low, high, levels[k + 1]) }
-      strips[k].push(Crossing { side, depth_change: if goes_down { 1 } else { -1 }, play })
+      flank = Flank { bottom_x: x_at(low, high, levels[k]), top_x: x_at(low, high, levels[k + 1]) }
+      strips[k].push(Crossing { flank, depth_change: if goes_down { 1 } else { -1 }, play })
     }
   }
 
   var pieces = List<Trapezoid>()
   for k in 0..levels.size - 1 {
-    strips[k].sort_by(crossing => crossing.side.bottom_x + crossing.side.top_x)
+    strips[k].sort_by(crossing => crossing.flank.bottom_x + crossing.flank.top_x)
     pieces.append(cut_strip(strips[k], levels[k], levels[k + 1], slack))
   }
 
@@ -172,7 +172,7 @@ fn cut_strip(crossings: [Crossing], bottom: F64, top: F64, slack: Slack) -> List
   var pieces = List<Trapezoid>(), depth = 0
   for i in 1..crossings.size {
     depth += crossings[i - 1].depth_change
-    (a, b) = (crossings[i - 1].side, crossings[i].side)
+    (a, b) = (crossings[i - 1].flank, crossings[i].flank)
     gaps = (b.bottom_x - a.bottom_x, b.top_x - a.top_x)
 
     play = max(crossings[i - 1].play, crossings[i].play)
@@ -187,8 +187,8 @@ fn cut_strip(crossings: [Crossing], bottom: F64, top: F64, slack: Slack) -> List
     pieces.push(Trapezoid {
       bottom,
       top,
-      left: Side { bottom_x: min(a.bottom_x, b.bottom_x), top_x: min(a.top_x, b.top_x) },
-      right: Side { bottom_x: max(a.bottom_x, b.bottom_x), top_x: max(a.top_x, b.top_x) },
+      left: Flank { bottom_x: min(a.bottom_x, b.bottom_x), top_x: min(a.top_x, b.top_x) },
+      right: Flank { bottom_x: max(a.bottom_x, b.bottom_x), top_x: max(a.top_x, b.top_x) },
     })
   }
 

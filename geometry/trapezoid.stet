@@ -4,10 +4,10 @@ import random { Rng }
 import ./enclosure { x_at }
 import ./point { Bounds, Point }
 
-// Where an edge meets the two level lines around a strip.
-pub data Side { bottom_x: F64, top_x: F64 }
+// A trapezoid's left or right side: where an edge meets the two level lines around a strip.
+pub data Flank { bottom_x: F64, top_x: F64 }
 
-pub data Trapezoid { bottom: F64, top: F64, left: Side, right: Side }
+pub data Trapezoid { bottom: F64, top: F64, left: Flank, right: Flank }
 
 pub fn Trapezoid.of(box: Bounds) -> Trapezoid {
   Trapezoid { bottom: box.bottom, top: box.top, left: upright(box.left), right: upright(box.right) }
@@ -45,7 +45,7 @@ pub fn Trapezoid.clip_into(self, edit pieces: List<Trapezoid>, box: Bounds) {
   shared = @bounds().overlap(box)
   if shared.width() <= 0.0 or shared.height() <= 0.0 { return }
 
-  // Between these heights, neither side goes into the box or out of it.
+  // Between these heights, neither flank goes into the box or out of it.
   var levels = [
     @height_of(@left, box.left),
     @height_of(@left, box.right),
@@ -60,26 +60,29 @@ pub fn Trapezoid.clip_into(self, edit pieces: List<Trapezoid>, box: Bounds) {
     top = min(level, shared.top)
     if top <= bottom { continue }
     slice = Bounds { ..box, bottom, top }
-    (left, right) = (@side_within(@left, slice), @side_within(@right, slice))
+    (left, right) = (@flank_within(@left, slice), @flank_within(@right, slice))
     stack(edit pieces, Trapezoid { bottom, top, left, right })
     bottom = top
   }
 }
 
-// Returns the height at which a side passes x, or the bottom if it doesn't.
-fn Trapezoid.height_of(self, side: Side, x: F64) -> F64 {
-  if not (min(side.bottom_x, side.top_x) < x < max(side.bottom_x, side.top_x)) { return @bottom }
-  @bottom + (@top - @bottom) * (x - side.bottom_x) / (side.top_x - side.bottom_x)
+// Returns the height at which a flank passes x, or the bottom if it doesn't.
+fn Trapezoid.height_of(self, flank: Flank, x: F64) -> F64 {
+  if not (min(flank.bottom_x, flank.top_x) < x < max(flank.bottom_x, flank.top_x)) {
+    return @bottom
+  }
+
+  @bottom + (@top - @bottom) * (x - flank.bottom_x) / (flank.top_x - flank.bottom_x)
 }
 
-// The side's middle says whether it's in the box. Its ends can't, since rounding the height of a
-// nearly level side moves it a long way across.
-fn Trapezoid.side_within(self, side: Side, box: Bounds) -> Side {
-  (bottom_x, top_x) = (@side_at(side, box.bottom), @side_at(side, box.top))
+// The flank's middle says whether it's in the box. Its ends can't, since rounding the height of a
+// nearly level flank moves it a long way across.
+fn Trapezoid.flank_within(self, flank: Flank, box: Bounds) -> Flank {
+  (bottom_x, top_x) = (@flank_at(flank, box.bottom), @flank_at(flank, box.top))
   middle = (bottom_x + top_x) / 2.0
   if middle <= box.left { return upright(box.left) }
   if middle >= box.right { return upright(box.right) }
-  Side { bottom_x: bottom_x.clamp(box.left, box.right), top_x: top_x.clamp(box.left, box.right) }
+  Flank { bottom_x: bottom_x.clamp(box.left, box.right), top_x: top_x.clamp(box.left, box.right) }
 }
 
 // Joins a rectangle to a like one just below it. So a box in the middle of a polygon is one piece,
@@ -96,12 +99,12 @@ fn stack(edit pieces: List<Trapezoid>, piece: Trapezoid) {
   }
 }
 
-fn upright(x: F64) -> Side { Side { bottom_x: x, top_x: x } }
+fn upright(x: F64) -> Flank { Flank { bottom_x: x, top_x: x } }
 
-fn Trapezoid.span_at(self, y: F64) -> (F64, F64) { (@side_at(@left, y), @side_at(@right, y)) }
+fn Trapezoid.span_at(self, y: F64) -> (F64, F64) { (@flank_at(@left, y), @flank_at(@right, y)) }
 
-fn Trapezoid.side_at(self, side: Side, y: F64) -> F64 {
-  x_at(Point { x: side.bottom_x, y: @bottom }, Point { x: side.top_x, y: @top }, y)
+fn Trapezoid.flank_at(self, flank: Flank, y: F64) -> F64 {
+  x_at(Point { x: flank.bottom_x, y: @bottom }, Point { x: flank.top_x, y: @top }, y)
 }
 
 fn Trapezoid.bottom_width(self) -> F64 { @right.bottom_x - @left.bottom_x }

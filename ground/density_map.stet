@@ -34,21 +34,21 @@ pub fn DensityMap.weight_at(self, point: Point) -> F64 {
   @weights[cell.row][cell.column]
 }
 
-// The part of a box that's in one cell.
-pub data Plot { bounds: Bounds, weight: F64 }
+// The part of a box that's in one of a map's cells, with that cell's weight.
+pub data Block { bounds: Bounds, weight: F64 }
 
 // Cuts a box along the map's lines, and returns the parts that have both an area and a weight.
-pub fn plots_in(map: DensityMap, box: Bounds) -> List<Plot> {
+pub fn blocks_in(map: DensityMap, box: Bounds) -> List<Block> {
   first = map.grid.cell_of(Point { x: box.left, y: box.bottom })
   last = map.grid.cell_of(Point { x: box.right, y: box.top })
-  var plots = List<Plot>()
+  var blocks = List<Block>()
   for row in first.row..=last.row {
     for column in first.column..=last.column {
       weight = map.weights[row][column]
       bounds = part_in_cell(box, map.grid, Cell { column, row })
-      if weight > 0.0 and bounds.area() > 0.0 { plots.push(Plot { bounds, weight }) }
+      if weight > 0.0 and bounds.area() > 0.0 { blocks.push(Block { bounds, weight }) }
     }
   }
 
-  plots
+  blocks
 }

@@ -6,11 +6,11 @@ test "the bottom row comes first" {
   expect spots.map(spot => map.weight_at(spot)) == [1.0, 3.0, 4.0, 5.0, 3.0]
 }
 
-test "a box is cut into the plots that have an area and a weight" {
+test "a box is cut into the blocks that have an area and a weight" {
   map = DensityMap.new(plot().bounds, [[1.0, 0.0], [3.0, 4.0]])
-  expect plots_in(map, Bounds { left: -2.0, bottom: 1.0, right: 7.0, top: 5.0 })
-    == [Plot { bounds: Bounds { left: -2.0, bottom: 1.0, right: 5.0, top: 5.0 }, weight: 1.0 }]
-  expect plots_in(map, plot().bounds).map(plot => plot.weight) == [1.0, 3.0, 4.0]
+  expect blocks_in(map, Bounds { left: -2.0, bottom: 1.0, right: 7.0, top: 5.0 })
+    == [Block { bounds: Bounds { left: -2.0, bottom: 1.0, right: 5.0, top: 5.0 }, weight: 1.0 }]
+  expect blocks_in(map, plot().bounds).map(block => block.weight) == [1.0, 3.0, 4.0]
 }
 
 test "a map is checked" {

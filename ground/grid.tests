@@ -46,9 +46,9 @@ test "each line is where the sides, as they're written, put it" (seed: Int) {
 }
 
 test "the middle line is at just half of the width, whatever digits that has" {
-  unit = each(1.0, 1e-290, 1e305)
+  scale = each(1.0, 1e-290, 1e305)
   for tenths in 1..200 {
-    right = F64(tenths) / 10.0 * unit
+    right = F64(tenths) / 10.0 * scale
     grid = Grid.new(Bounds { left: 0.0, bottom: 0.0, right, top: 1.0 }, 14, 1)
     expect grid.across.lines[6] == right / 2.0
   }

@@ -8,7 +8,7 @@ import ../geometry/point { Bounds, Point }
 import ../geometry/region { Region, pieces_in }
 import ../geometry/unit { Unit, is_rounded, rounded }
 import ../problem { Problem }
-import ./density_map { DensityMap, plots_in }
+import ./density_map { DensityMap, blocks_in }
 import ./grid { check_cover, covers }
 import ./mosaic { Mosaic, Tile }
 
@@ -32,8 +32,10 @@ pub fn Ground.new(region: Region, map: DensityMap? = none, unit: Unit? = none) -
 fn tiles_in(region: Region, map: DensityMap?, box: Bounds) -> List<Tile> {
   some(given) = map else return pieces_in(region, box).map(shape => Tile { shape, weight: 1.0 })
   var tiles = List<Tile>()
-  for plot in plots_in(given, box) {
-    for shape in pieces_in(region, plot.bounds) { tiles.push(Tile { shape, weight: plot.weight }) }
+  for block in blocks_in(given, box) {
+    for shape in pieces_in(region, block.bounds) {
+      tiles.push(Tile { shape, weight: block.weight })
+    }
   }
 
   tiles
@@ -53,7 +55,7 @@ pub fn check_map(region: Region, map: DensityMap?) fails Problem {
 }
 
 fn weighs_some_area(map: DensityMap, region: Region) -> Bool {
-  plots_in(map, region.bounds).any(plot => not pieces_in(region, plot.bounds).is_empty())
+  blocks_in(map, region.bounds).any(block => not pieces_in(region, block.bounds).is_empty())
 }
 
 // `read` keeps a map that's only borrowed from being copied for each point.

@@ -30,8 +30,8 @@ fn run_chain_on(
   sweeps: Int,
   edit rng: Rng,
 ) -> List<Point> fails Problem {
-  expected = math.sum_of(plots_in(map, bounds), plot => {
-    min(rules.rough_count(plot.weight, plot.bounds.area()), rules.greatest_count(plot.bounds))
+  expected = math.sum_of(blocks_in(map, bounds), block => {
+    min(rules.rough_count(block.weight, block.bounds.area()), rules.greatest_count(block.bounds))
   })
 
   check_count(expected)
@@ -60,21 +60,21 @@ fn run_chain_on(
 
 fn patches_of(map: DensityMap, grid: NeighborGrid, cell: Int, rules: Rules) -> List<Patch> {
   box = grid.cell_bounds(cell)
-  var bands = Map<Int, List<Plot>>()
-  for plot in plots_in(map, box) { bands.get_or_insert(band_of(plot.weight), []).push(plot) }
+  var bands = Map<Int, List<Block>>()
+  for block in blocks_in(map, box) { bands.get_or_insert(band_of(block.weight), []).push(block) }
 
   var patches = List<Patch>()
-  for _, plots in bands {
-    var patch = Patch.new(cell, plots, rules)
+  for _, blocks in bands {
+    var patch = Patch.new(cell, blocks, rules)
     plain_count = rules.rough_count(patch.mosaic.peak, patch.mosaic.area)
     if rules.rounded_core is some(core) and plain_count >= F64(patch.tries) {
-      parts = patch.starved_parts(box, plots, map, core.unit)
+      parts = patch.starved_parts(box, blocks, map, core.unit)
 
       // A fine unit can cut a row into very many parts. The tries for no unit are enough there.
       if F64(parts.size) > 4.0 * plain_count {
         patch.tries = 1 + plain_count.to_int_clamped(0)
       } else {
-        for part in parts { patches.push(Patch.new(cell, part.plots, rules, part.box)) }
+        for part in parts { patches.push(Patch.new(cell, part.blocks, rules, part.box)) }
       }
     }
 
@@ -84,10 +84,13 @@ fn patches_of(map: DensityMap, grid: NeighborGrid, cell: Int, rules: Rules) -> L
   patches
 }
 
-// There has to be at least one plot, and all have to be in one band.
-fn Patch.new(cell: Int, plots: [Plot], rules: Rules, within: Bounds? = none) -> Patch {
-  mosaic =
-    Mosaic.new(plots.map(plot => Tile { shape: Trapezoid.of(plot.bounds), weight: plot.weight }))
+// There has to be at least one block, and all have to be in one band.
+fn Patch.new(cell: Int, blocks: [Block], rules: Rules, within: Bounds? = none) -> Patch {
+  mosaic = Mosaic.new(blocks.map(block => Tile {
+    shape: Trapezoid.of(block.bounds),
+    weight: block.weight,
+  }))
+
   count = min(rules.rough_count(mosaic.peak, mosaic.area), rules.greatest_density() * mosaic.area)
   Patch {
     cell,
@@ -100,19 +103,19 @@ fn Patch.new(cell: Int, plots: [Plot], rules: Rules, within: Bounds? = none) -> 
 }
 
 // Cuts a box into parts that each have one pair of nearest multiples, and returns those that hold
-// some of the plots and get too few of the patch's tries.
+// some of the blocks and get too few of the patch's tries.
 fn Patch.starved_parts(
   self,
   box: Bounds,
-  plots: [Plot],
+  blocks: [Block],
   map: DensityMap,
   unit: Unit,
 ) -> List<Part> {
-  var starved = List<Part>(), waiting: List<Part> = [Part.new(box, plots)]
+  var starved = List<Part>(), waiting: List<Part> = [Part.new(box, blocks)]
   while waiting.pop() is some(part) {
-    if part.plots.is_empty() { continue }
+    if part.blocks.is_empty() { continue }
     if unit.split(part.box) is some((first, second)) {
-      waiting.extend([Part.new(first, part.plots), Part.new(second, part.plots)])
+      waiting.extend([Part.new(first, part.blocks), Part.new(second, part.blocks)])
     } else if @tries_near(Trapezoid.of(part.box).middle(), map, unit) < fewest_tries {
       starved.push(part)
     }
@@ -124,21 +127,21 @@ fn Patch.starved_parts(
 // Returns how many tries in a sweep go to a place's nearest multiples. They may get their point
 // from another cell or another band, so that ground counts too.
 fn Patch.tries_near(self, place: Point, map: DensityMap, unit: Unit) -> F64 {
-  area = math.sum_of(plots_in(map, unit.square_around(rounded(place, unit))), plot => {
-    min(plot.weight / @mosaic.peak, 1.0) * plot.bounds.area()
+  area = math.sum_of(blocks_in(map, unit.square_around(rounded(place, unit))), block => {
+    min(block.weight / @mosaic.peak, 1.0) * block.bounds.area()
   })
 
   F64(@tries) * area / @mosaic.area
 }
 
-// A box, and what it holds of some plots.
-type Part { box: Bounds, plots: List<Plot> }
+// A box, and what it holds of some blocks.
+type Part { box: Bounds, blocks: List<Block> }
 
-fn Part.new(box: Bounds, plots: [Plot]) -> Part {
-  clipped = plots.map(plot => Plot { ..plot, bounds: plot.bounds.overlap(box) })
+fn Part.new(box: Bounds, blocks: [Block]) -> Part {
+  clipped = blocks.map(block => Block { ..block, bounds: block.bounds.overlap(box) })
   Part {
     box,
-    plots: clipped.filter(plot => plot.bounds.width() > 0.0 and plot.bounds.area() > 0.0),
+    blocks: clipped.filter(block => block.bounds.width() > 0.0 and block.bounds.area() > 0.0),
   }
 }
 

@@ -10,7 +10,7 @@ import ../geometry/region { Region }
 import ../geometry/separation { Direction, are_apart, check_apart, position, shorter_is_kept }
 import ../geometry/trapezoid { Trapezoid }
 import ../geometry/unit { Unit, are_closer, is_rounded, rounded }
-import ../ground/density_map { DensityMap, Plot, plots_in }
+import ../ground/density_map { DensityMap, Block, blocks_in }
 import ../ground/ground { has_weight, record_in }
 import ../ground/mosaic { Mosaic, Tile }
 import ../problem { Problem, check_count, check_not_negative, check_positive }

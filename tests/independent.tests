@@ -13,9 +13,9 @@ test "independent points have the density that was asked for" {
   expect averages(counts, 0.5 * region.area)
 }
 
-test "a fixed count of points falls in proportion to the weight, in any unit" {
-  unit = each(1.0, 5e-324, 4e307)
-  points = pointpatterns.draw_exactly_on_map(field(), 100_000, 1, halves(unit, 4.0 * unit))
+test "a fixed count of points falls in proportion to the weight, however the weights are scaled" {
+  scale = each(1.0, 5e-324, 4e307)
+  points = pointpatterns.draw_exactly_on_map(field(), 100_000, 1, halves(scale, 4.0 * scale))
   expect points.size == 100_000 and (points.count(point => point.x >= 50.0) - 80_000).abs() <= 600
 }
 

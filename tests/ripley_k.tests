@@ -50,7 +50,7 @@ test "trees that stand exactly on a slanted border can be measured" {
   expect pointpatterns.ripley_k(wedge, [at(7.0, 7.0), at(55.0, 55.0)], [10.0]) == [0.0]
 }
 
-test "K on a map counts each pair by its weights, in any unit" {
+test "K on a map counts each pair by its weights, however they're scaled" {
   (points, distances) = (ring([(47, 50), (50, 50), (50, 54)]), [2.0, 3.0, 4.0, 5.0])
   on_map = pointpatterns.ripley_k(field(), points, distances, halves(1.0, 4.0))
   expect on_map.map(k => k.round_to(2)) == [0.0, 4444.44, 5555.56, 10_000.0]
