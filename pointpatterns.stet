@@ -15,9 +15,8 @@ import ./geometry/unit {
 }
 import ./ground/density_map
 import ./ground/grid as cells
-import ./ground/ground {
-  Ground, check_map, has_weight, is_near_ground, is_on_ground, is_usable_map,
-}
+import ./ground/ground { Ground, check_map, has_weight, is_usable_map }
+import ./ground/sampler { SiftedGround, sift }
 import ./models/chance
 import ./models/clusters
 import ./models/spacing
@@ -67,7 +66,7 @@ pub fn draw_independent(
 
   check_map(region, map)
   var rng = random.new(seed)
-  chance.draw(Ground.new(region, map, unit_of(unit)), density, edit rng)
+  chance.draw(Ground { region, map, unit: unit_of(unit) }, density, edit rng)
 }
 
 // Draws exactly `count` points that take no notice of each other.
@@ -75,7 +74,7 @@ pub fn draw_exactly(region: Region, count: Size, seed: Int) -> List<Point> uses 
   claim result.size == count and every point in result { region.contains(point) }
 
   var rng = random.new(seed)
-  chance.scatter(Ground.new(region), count, edit rng)
+  chance.scatter(SiftedGround.without_unit(region), count, edit rng)
 }
 
 // Draws exactly `count` points that fall in proportion to a map's weight. It's a call of its own
@@ -89,7 +88,7 @@ pub fn draw_exactly_on_map(region: Region, count: Size, seed: Int, map: DensityM
 
   check_map(region, map)
   var rng = random.new(seed)
-  chance.scatter(Ground.new(region, map), count, edit rng)
+  chance.scatter(SiftedGround.without_unit(region, map), count, edit rng)
 }
 
 // Draws exactly `count` points that are recorded to a unit, with or without a map. A point that's
@@ -111,9 +110,9 @@ pub fn draw_exactly_to_unit(
   }
 
   check_map(region, map)
-  ground = Ground.sifted(region, map, unit_of(unit)) else fail :unit_too_coarse
+  sifted = sift(Ground { region, map, unit: unit_of(unit) }) else fail :unit_too_coarse
   var rng = random.new(seed)
-  chance.scatter(ground, count, edit rng)
+  chance.scatter(sifted, count, edit rng)
 }
 
 // Draws offspring gathered around hidden parents. Parents beyond the border, however far, send
@@ -152,7 +151,7 @@ pub fn draw_clustered(
 
   check_map(region, map)
   var rng = random.new(seed)
-  clusters.draw(Ground.new(region, map, unit_of(unit)), model, edit rng)
+  clusters.draw(Ground { region, map, unit: unit_of(unit) }, model, edit rng)
 }
 
 // Draws points that discourage close neighbors. Points beyond the border push on those inside it.
@@ -206,7 +205,7 @@ pub fn draw_spaced(
 
   check_map(region, map)
   var rng = random.new(seed)
-  spacing.draw(region, map, unit_of(unit), model, effort, edit rng)
+  spacing.draw(Ground { region, map, unit: unit_of(unit) }, model, effort, edit rng)
 }
 
 // Returns Ripley's K at each distance, corrected for the neighbors that are beyond the border. For
@@ -219,7 +218,7 @@ pub fn ripley_k(
   map: DensityMap? = none,
 ) -> List<F64> fails Problem {
   check_map(region, map)
-  ripley.check_pattern(region, points, map)
+  ripley.check_pattern(Ground { region, map }, points)
   ripley.check_distances(distances)
   ripley.curve(region, points, distances, map)
 }
@@ -252,15 +251,15 @@ pub fn test_pattern(
   spec multiples = all_rounded(points, unit_of(unit))
   spec tested = multiples.filter(point => region.contains(point) and has_weight(map, point))
   spec tested_at = options.distances else default_distances(region, tested.size)
-  spec sifted = Ground.sifted(region, map, unit_of(unit))
+  spec given = Ground { region, map, unit: unit_of(unit) }
 
   // The verdict comes from the rank of the pattern's K among those of all the simulations.
   claim if succeeds {
-    sifted is some(ground)
+    sift(given) is some(sifted)
       and verdict.is_ranked(
         result,
         ripley.curve(region, tested, tested_at, map, unit_of(unit)),
-        chance_curves(ground, tested.size, tested_at, seed, options.simulations),
+        chance_curves(sifted, tested.size, tested_at, seed, options.simulations),
         options.level,
         options.side,
       )
@@ -268,10 +267,10 @@ pub fn test_pattern(
 
   // Every simulation whose K equals the pattern's counts against significance.
   claim if succeeds
-      and sifted is some(ground)
+      and sift(given) is some(sifted)
       and ripley.curve(region, tested, tested_at, map, unit_of(unit)) returns own {
     result.rank
-      >= 1 + chance_curves(ground, tested.size, tested_at, seed, options.simulations)
+      >= 1 + chance_curves(sifted, tested.size, tested_at, seed, options.simulations)
         .count(curve => identical(curve, own))
   }
 
@@ -286,8 +285,7 @@ pub fn test_pattern(
 
   // The report lists just the points that weren't tested, and there are none without a unit.
   claim if succeeds {
-    result.left_out
-      == range_list(0, points.size).filter(i => not is_on_ground(region, map, multiples[i]))
+    result.left_out == range_list(0, points.size).filter(i => not given.allows(multiples[i]))
   }
 
   claim if succeeds and unit is none { result.left_out.is_empty() }
@@ -299,30 +297,27 @@ pub fn test_pattern(
     and tested.size >= 2
     and is_usable_map(region, map)
     and (every point in points { not is_off_unit(point, unit_of(unit)) })
-    and (every point in multiples {
-      is_on_ground(region, map, point) or is_near_ground(region, map, unit_of(unit), point)
-    })
-    and (unit is none or sifted is not none)
+    and (every point in multiples { given.allows(point) or given.is_near(point) })
+    and (unit is none or sift(given) is not none)
 
   claim if is_good { succeeds or fails :not_finite(_) } else { fails }
 
   verdict.check_level(options.level, options.simulations)
-  checked_unit = unit_of(unit)
-  check_multiples(points, checked_unit)
+  ground = Ground { region, map, unit: unit_of(unit) }
+  check_multiples(points, ground.unit)
   check_map(region, map)
-  recorded = all_rounded(points, checked_unit)
-  ripley.check_pattern(region, recorded, map, checked_unit)
-  remaining = recorded.filter(point => is_on_ground(region, map, point))
+  recorded = all_rounded(points, ground.unit)
+  ripley.check_pattern(ground, recorded)
+  remaining = recorded.filter(point => ground.allows(point))
   if remaining.size < 2 { fail :too_few_points }
 
   distances = options.distances else default_distances(region, remaining.size)
   ripley.check_distances(distances)
-  observed = ripley.curve(region, remaining, distances, map, checked_unit)
-  ground = Ground.sifted(region, map, checked_unit) else fail :unit_too_coarse
-  simulated = chance_curves(ground, remaining.size, distances, seed, options.simulations)
+  observed = ripley.curve(region, remaining, distances, map, ground.unit)
+  sifted = sift(ground) else fail :unit_too_coarse
+  simulated = chance_curves(sifted, remaining.size, distances, seed, options.simulations)
   report = compare_curves(distances, observed, simulated, options.level, options.side)
-  left_out =
-    List.filled_by(points.size, i => i).filter(i => not is_on_ground(region, map, recorded[i]))
+  left_out = List.filled_by(points.size, i => i).filter(i => not ground.allows(recorded[i]))
   Report { ..report, left_out }
 }
 

@@ -6,7 +6,7 @@ import ../geometry/point { Point, Slack }
 import ../geometry/region { Region, border_near }
 import ../geometry/unit { Unit, longest_within }
 import ../ground/density_map { DensityMap }
-import ../ground/ground { has_weight, is_near_ground }
+import ../ground/ground { Ground, has_weight }
 import ../problem { Problem, check_not_negative }
 
 // A neighbor stands in for at most 100. Otherwise one pair in opposite corners would make K
@@ -186,18 +186,15 @@ pub fn default_distances(region: Region, count: Size) -> List<F64> {
 }
 
 // With a unit, a point passes if rounding could have put it where it is. It's then to be left out.
-pub fn check_pattern(region: Region, points: [Point], map: DensityMap?, unit: Unit? = none)
-    fails Problem {
+pub fn check_pattern(ground: Ground, points: [Point]) fails Problem {
   if points.size < 2 { fail :too_few_points }
-  if points.find_where(
-    point => not region.contains(point) and not is_near_ground(region, map, unit, point)
-  ) is some(index) {
+  if points.find_where(point => not ground.region.contains(point) and not ground.is_near(point))
+      is some(index) {
     fail :point_outside(index)
   }
 
-  if points.find_where(
-    point => not has_weight(map, point) and not is_near_ground(region, map, unit, point)
-  ) is some(index) {
+  if points.find_where(point => not has_weight(ground.map, point) and not ground.is_near(point))
+      is some(index) {
     fail :point_on_zero_weight(index)
   }
 }

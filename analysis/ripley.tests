@@ -1,5 +1,5 @@
 import random { Rng }
-import ../ground/ground { Ground }
+import ../ground/sampler { SiftedGround }
 import ../models/chance
 import ../tests/samples { at, averages, plot, pond, regions, square }
 
@@ -45,7 +45,7 @@ test "it agrees with adding up every pair" (seed: Int) {
   var rng = random.new(seed)
   region = regions()[rng.below(3)]
   count = rng.between(2, 30)
-  points = chance.scatter(Ground.new(region), count, edit rng)
+  points = chance.scatter(SiftedGround.without_unit(region), count, edit rng)
   reach = 0.1 + 4.0 * rng.float()
   distances = [reach / 3.0, reach / 2.0, reach]
   for i, k in curve(region, points, distances) {
@@ -56,7 +56,7 @@ test "it agrees with adding up every pair" (seed: Int) {
 test "the order of the points changes no digit" (seed: Int) {
   var rng = random.new(seed)
   region = regions()[rng.below(3)]
-  var points = chance.scatter(Ground.new(region), 40, edit rng)
+  var points = chance.scatter(SiftedGround.without_unit(region), 40, edit rng)
   distances = default_distances(region, points.size)
   before = curve(region, points, distances)
   rng.shuffle(edit points)
@@ -66,7 +66,7 @@ test "the order of the points changes no digit" (seed: Int) {
 test "K at one distance doesn't depend on which others were asked for" (seed: Int) {
   var rng = random.new(seed)
   region = regions()[rng.below(3)]
-  points = chance.scatter(Ground.new(region), 40, edit rng)
+  points = chance.scatter(SiftedGround.without_unit(region), 40, edit rng)
   distances = [0.5, 1.0, 2.0, 4.0]
   expect curve(region, points, distances) == distances.map(one => curve(region, points, [one])[0])
 }
@@ -89,7 +89,7 @@ test "for independent points, K averages the area of a circle in a region of any
   distances = [0.5, 2.0, 4.0]
   curves = List.filled_by(
     1000,
-    _ => curve(region, chance.scatter(Ground.new(region), 20, edit rng), distances),
+    _ => curve(region, chance.scatter(SiftedGround.without_unit(region), 20, edit rng), distances),
   )
   for i, distance in distances {
     expect averages(curves.map(values => values[i]), pi * distance * distance)
@@ -134,7 +134,7 @@ fn random_map(edit rng: Rng) -> DensityMap {
 test "on a map, it agrees with adding up every pair, however little they count" (seed: Int) {
   var rng = random.new(seed)
   (region, map, count) = (regions()[rng.below(3)], random_map(edit rng), rng.between(2, 30))
-  points = chance.scatter(Ground.new(region), count, edit rng)
+  points = chance.scatter(SiftedGround.without_unit(region), count, edit rng)
   reach = 0.1 + 4.0 * rng.float()
   distances = [reach / 3.0, reach / 2.0, reach]
   for i, k in curve(region, points, distances, map) {
@@ -147,7 +147,7 @@ test "on a map, neither the order of the points nor the other distances change a
 ) {
   var rng = random.new(seed)
   (region, map) = (regions()[rng.below(3)], random_map(edit rng))
-  var points = chance.scatter(Ground.new(region), 40, edit rng)
+  var points = chance.scatter(SiftedGround.without_unit(region), 40, edit rng)
   distances = [0.0, 0.5, 1.0, 2.0, 4.0]
   before = curve(region, points, distances, map)
   rng.shuffle(edit points)
@@ -159,7 +159,8 @@ test "equal weights give the plain K" (seed: Int) {
   var rng = random.new(seed)
   weight = [0.3, 5e-324, 1e308][rng.below(3)]
   (region, map) = (regions()[rng.below(3)], DensityMap.new(plot().bounds, [[weight, weight]]))
-  points = chance.scatter(Ground.new(region), 30, edit rng) + [at(0.0, 5.0), at(0.0, 5.0)]
+  points =
+    chance.scatter(SiftedGround.without_unit(region), 30, edit rng) + [at(0.0, 5.0), at(0.0, 5.0)]
   distances = [0.0, 0.5, 2.0, 20.0]
   expect curve(region, points, distances, map) == curve(region, points, distances)
 }
@@ -167,7 +168,8 @@ test "equal weights give the plain K" (seed: Int) {
 test "with every pair in reach and clear of the border, K is just the area on any map" (seed: Int) {
   var rng = random.new(seed)
   (map, count) = (random_map(edit rng), rng.between(2, 30))
-  points = chance.scatter(Ground.new(Region.rectangle(3.0, 4.5, 4.0, 5.5)), count, edit rng)
+  points =
+    chance.scatter(SiftedGround.without_unit(Region.rectangle(3.0, 4.5, 4.0, 5.5)), count, edit rng)
   expect curve(plot(), points, [2.0], map) == [100.0]
 }
 
@@ -181,7 +183,7 @@ test "the least weight and the greatest give a finite K together" {
 test "for chance on a map with no weight of 0, K is about the area of a circle" {
   var rng = random.new(1)
   (region, map) = (regions()[each(0..3)], DensityMap.new(plot().bounds, [[1.0, 4.0], [2.0, 0.5]]))
-  ground = Ground.new(region, map)
+  ground = SiftedGround.without_unit(region, map)
   values =
     List.filled_by(200, _ => curve(region, chance.scatter(ground, 100, edit rng), [1.0], map)[0])
   expect averages(values, pi)
@@ -190,6 +192,6 @@ test "for chance on a map with no weight of 0, K is about the area of a circle" 
 test "cells of weight 0 aren't border, so they raise K" {
   var rng = random.new(1)
   (region, map) = (plot(), DensityMap.new(plot().bounds, [[0.0, 1.0]]))
-  points = chance.scatter(Ground.new(region, map), 2000, edit rng)
+  points = chance.scatter(SiftedGround.without_unit(region, map), 2000, edit rng)
   expect curve(region, points, [0.1], map)[0].is_near(2.0 * pi * 0.01, 0.005)
 }

@@ -6,15 +6,14 @@ import ../geometry/point { Point }
 import ../geometry/region { Region }
 import ../geometry/unit { is_rounded }
 import ../ground/grid { Grid }
-import ../ground/ground { Ground }
+import ../ground/sampler { SiftedGround }
 import ../models/chance
 import ../models/within_cells { CellParts, rescatter }
 import ./ripley
 
-// Returns the K of each simulation, measured just as the observed pattern's is. If the ground has a
-// unit, it has to be sifted.
+// Returns the K of each simulation, measured just as the observed pattern's is.
 pub fn chance_curves(
-  ground: Ground,
+  sifted: SiftedGround,
   count: Size,
   distances: [F64],
   seed: Int,
@@ -25,32 +24,32 @@ pub fn chance_curves(
     identical(
       curve,
       ripley.curve(
-        ground.region,
-        chance_pattern(ground, count, seed, i),
+        sifted.ground().region,
+        chance_pattern(sifted, count, seed, i),
         distances,
-        ground.map,
-        ground.unit,
+        sifted.ground().map,
+        sifted.ground().unit,
       ),
     )
   }
 
   parallel.filled_by(simulations, i => {
     ripley.curve(
-      ground.region,
-      chance_pattern(ground, count, seed, i),
+      sifted.ground().region,
+      chance_pattern(sifted, count, seed, i),
       distances,
-      ground.map,
-      ground.unit,
+      sifted.ground().map,
+      sifted.ground().unit,
     )
   })
 }
 
-fn chance_pattern(ground: Ground, count: Size, seed: Int, simulation: Size) -> List<Point> {
-  claim result.size == count and every point in result { ground.allows(point) }
-  claim every point in result { is_rounded(point, ground.unit) }
+fn chance_pattern(sifted: SiftedGround, count: Size, seed: Int, simulation: Size) -> List<Point> {
+  claim result.size == count and every point in result { sifted.ground().allows(point) }
+  claim every point in result { is_rounded(point, sifted.ground().unit) }
 
   var rng = generator_for(seed, simulation)
-  chance.scatter(ground, count, edit rng)
+  chance.scatter(sifted, count, edit rng)
 }
 
 // The same, for simulations that have as many points in each cell as the observed pattern.

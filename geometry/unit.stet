@@ -17,7 +17,7 @@ const exact_limit = F64(1 << 53)
 // This is the last power of ten that's held exactly.
 const greatest_exact_power = 1e22
 
-// Tries one part of a whole number, and then the size's decimal digits.
+// Returns a size as a fraction. It tries one part of a whole number, and then the decimal digits.
 fn fraction_for(size: F64) -> (F64, F64) {
   (digits, exponent) = size.decimal_digits() else panic("a unit is finite")
   for (top, bottom) in [

@@ -4,25 +4,26 @@ import random { Rng }
 import ../geometry/point { Point }
 import ../geometry/unit { is_rounded }
 import ../ground/ground { Ground }
+import ../ground/sampler { Sampler, SiftedGround }
 import ../problem { Problem, check_count, check_not_negative }
 
-// Returns exactly `count` points, each of which falls in proportion to the weight. If the ground
-// has a unit, it has to be sifted.
-pub fn scatter(ground: Ground, count: Size, edit rng: Rng) -> List<Point> {
-  claim result.size == count and every point in result { ground.allows(point) }
-  claim every point in result { is_rounded(point, ground.unit) }
+// Returns exactly `count` points, each of which falls in proportion to the weight.
+pub fn scatter(sifted: SiftedGround, count: Size, edit rng: Rng) -> List<Point> {
+  claim result.size == count and every point in result { sifted.ground().allows(point) }
+  claim every point in result { is_rounded(point, sifted.ground().unit) }
 
   var points = List<Point>()
-  for _ in 0..count { points.push(ground.random_point(edit rng)) }
+  for _ in 0..count { points.push(sifted.random_point(edit rng)) }
   points
 }
 
 // Draws a Poisson process, in which the number of points is left to chance too.
 pub fn draw(ground: Ground, density: F64, edit rng: Rng) -> List<Point> fails Problem {
   check_not_negative("density", density)
+  sampler = Sampler.new(ground)
   var points = List<Point>()
-  for _ in 0..poisson_count(ground.tries_for(density * ground.peak()), edit rng) {
-    if ground.try_recorded(edit rng) is some(point) { points.push(point) }
+  for _ in 0..poisson_count(sampler.tries_for(density * sampler.peak()), edit rng) {
+    if sampler.try_recorded(edit rng) is some(point) { points.push(point) }
   }
 
   points

@@ -26,7 +26,7 @@ fn share_in(region: Region, left: F64, bottom: F64, side: F64) -> F64 {
 test "each part of a region gets its share of the points" {
   var rng = random.new(2)
   region = regions()[each(0..3)]
-  points = scatter(Ground.new(region), 20_000, edit rng)
+  points = scatter(SiftedGround.without_unit(region), 20_000, edit rng)
   expect points.size == 20_000 and points.all(point => region.contains(point))
   for left in [0.0, 2.5, 5.0, 7.5] {
     for bottom in [0.0, 2.5, 5.0, 7.5] {
@@ -39,24 +39,24 @@ test "each part of a region gets its share of the points" {
 test "a disc's points reach all the way to its rim" {
   var rng = random.new(5)
   center = at(-20.0, 7.0)
-  points = scatter(Ground.new(Region.disc(center, 10.0)), 20_000, edit rng)
+  points = scatter(SiftedGround.without_unit(Region.disc(center, 10.0)), 20_000, edit rng)
   expect averages(points.map(point => F64(Int(point.distance_to(center) > 9.95))), 0.009975)
 }
 
 test "a sliver that fills a billionth of its box is drawn in at once" {
   var rng = random.new(3)
   sliver = Region.polygon(ring([(0, 0), (1, 0), (1_000_000_000, 1_000_000_000)]))
-  points = scatter(Ground.new(sliver), 1000, edit rng)
+  points = scatter(SiftedGround.without_unit(sliver), 1000, edit rng)
   expect points.all(point => sliver.contains(point))
   expect averages(points.map(point => point.y), 1e9 / 3.0)
 }
 
 test "a density is checked" {
   var rng = random.new(4)
-  expect draw(Ground.new(plot()), 0.0, edit rng) == []
-  expect draw(Ground.new(plot()), -1.0, edit rng) fails :negative("density")
-  expect draw(Ground.new(plot()), F64.nan(), edit rng) fails :not_finite("density")
-  expect draw(Ground.new(plot()), each(1e20, 1e308), edit rng) fails :too_many_points
+  expect draw(Ground { region: plot() }, 0.0, edit rng) == []
+  expect draw(Ground { region: plot() }, -1.0, edit rng) fails :negative("density")
+  expect draw(Ground { region: plot() }, F64.nan(), edit rng) fails :not_finite("density")
+  expect draw(Ground { region: plot() }, each(1e20, 1e308), edit rng) fails :too_many_points
 }
 
 // The weight of a region's part of each of 25 squares, measured with a fine lattice.
@@ -80,10 +80,13 @@ fn square_of(point: Point) -> Int {
 test "on a map, each part of a region gets points in proportion to its weight" {
   var rng = random.new(6)
   (region, map) = (regions()[each(0..3)], patchwork())
-  ground = Ground.new(region, map)
+  ground = Ground { region, map }
   weights = weights_by_square(region)
   total = math.sum(weights)
-  (fixed, free) = (scatter(ground, 50_000, edit rng), draw(ground, 50_000.0 / total, edit rng))
+  (fixed, free) = (
+    scatter(SiftedGround.without_unit(region, map), 50_000, edit rng),
+    draw(ground, 50_000.0 / total, edit rng),
+  )
   points = each(fixed, free)
   expect points.all(point => region.contains(point) and map.weight_at(point) > 0.0)
   expect F64(points.size).is_near(50_000.0, 900.0)
@@ -96,7 +99,7 @@ test "on a map, each part of a region gets points in proportion to its weight" {
 test "on a map, the count is still Poisson, though a disc's pieces overhang it" {
   var rng = random.new(7)
   (region, map) = (regions()[1], patchwork())
-  ground = Ground.new(region, map)
+  ground = Ground { region, map }
   mean = 0.1 * math.sum(weights_by_square(region))
   counts = List.filled_by(3000, _ => F64(draw(ground, 0.1, edit rng).size))
   expect averages(counts, mean) and averages(counts.map(count => (count - mean).powi(2)), mean)

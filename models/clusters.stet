@@ -4,6 +4,7 @@ import random { Rng }
 import ../geometry/point { Point, check_bounds, random_in_disc }
 import ../geometry/unit { Unit, rounded }
 import ../ground/ground { Ground }
+import ../ground/sampler { Sampler }
 import ../problem { Problem, check_count, check_not_negative, check_positive }
 import ./chance
 
@@ -41,13 +42,14 @@ pub fn draw(ground: Ground, model: Clusters, edit rng: Rng) -> Families fails Pr
   claim if succeeds { is_sound(result, ground, model.spread) }
   claim if succeeds { has_no_childless_parent(result) }
 
-  check_model(ground, model)
+  sampler = Sampler.new(ground)
+  check_model(sampler, model)
   var families = Families { offspring: [], parents: [] }
-  lifetime = model.mean_offspring * ground.peak()
-  for _ in 0..chance.poisson_count(ground.tries_for(model.parent_density * lifetime), edit rng) {
+  lifetime = model.mean_offspring * sampler.peak()
+  for _ in 0..chance.poisson_count(sampler.tries_for(model.parent_density * lifetime), edit rng) {
     invariant is_sound(families, ground, model.spread), has_no_childless_parent(families)
 
-    first = ground.try_point(edit rng) else continue
+    first = sampler.try_point(edit rng) else continue
     recorded = ground.record(first) else continue
 
     // A spread is symmetric, so a parent lies around its child as the child does around it.
@@ -55,13 +57,13 @@ pub fn draw(ground: Ground, model: Clusters, edit rng: Rng) -> Families fails Pr
     parent = random_near(first, model.spread, edit rng)
     prove identical(parent, peek_near(first, model.spread, state))
     born = lifetime * rng.float()
-    if next_inside(ground, parent, model.spread, born, edit rng) is not none { continue }
+    if next_inside(sampler, parent, model.spread, born, edit rng) is not none { continue }
 
     index = families.parents.size
     families.parents.push(parent)
     families.offspring.push(Offspring { point: recorded, parent: index })
     var time_left = lifetime - born
-    while next_inside(ground, parent, model.spread, time_left, edit rng) is some(birth) {
+    while next_inside(sampler, parent, model.spread, time_left, edit rng) is some(birth) {
       families.offspring.push(Offspring { point: birth.point, parent: index })
       time_left = birth.time_left
     }
@@ -109,15 +111,22 @@ fn peek_near(center: Point, spread: Spread, rng: Rng) -> Point {
 type Birth { point: Point, time_left: F64 }
 
 // Gives a parent offspring until one survives in the region, or returns none if the time runs out.
-fn next_inside(ground: Ground, parent: Point, spread: Spread, time: F64, edit rng: Rng) -> Birth? {
+fn next_inside(
+  sampler: Sampler,
+  parent: Point,
+  spread: Spread,
+  time: F64,
+  edit rng: Rng,
+) -> Birth? {
   claim if result is some(birth) {
-    ground.allows(birth.point) and is_scattered_from(birth.point, parent, spread, ground.unit)
+    sampler.ground.allows(birth.point)
+      and is_scattered_from(birth.point, parent, spread, sampler.ground.unit)
   }
 
   var time_left = time - chance.wait(edit rng)
   while time_left > 0.0 {
     place = random_near(parent, spread, edit rng)
-    if ground.keeps(place, edit rng) and ground.record(place) is some(point) {
+    if sampler.keeps(place, edit rng) and sampler.ground.record(place) is some(point) {
       return Birth { point, time_left }
     }
 
@@ -138,14 +147,14 @@ fn random_near(center: Point, spread: Spread, edit rng: Rng) -> Point {
   }
 }
 
-fn check_model(ground: Ground, model: Clusters) fails Problem {
+fn check_model(sampler: Sampler, model: Clusters) fails Problem {
   check_not_negative("parent_density", model.parent_density)
   check_not_negative("mean_offspring", model.mean_offspring)
-  check_count(model.mean_offspring * ground.peak())
+  check_count(model.mean_offspring * sampler.peak())
   scale = match model.spread {
     :gaussian(length) | :disc(length) => length
   }
 
   check_positive("spread", scale)
-  check_bounds(ground.region.bounds.widened(scale))
+  check_bounds(sampler.ground.region.bounds.widened(scale))
 }

@@ -5,7 +5,7 @@ import ../tests/samples { at, averages, mean, park, patchwork, plot, regions }
 
 fn sample(region: Region, model: Clusters, seed: Int, map: DensityMap? = none) -> Families {
   var rng = random.new(seed)
-  draw(Ground.new(region, map), model, edit rng)
+  draw(Ground { region, map }, model, edit rng)
 }
 
 fn model_of(spread: Spread) -> Clusters {
@@ -55,7 +55,7 @@ test "the border is as dense as the middle, however far offspring spread" {
 fn plain_sample(region: Region, model: Clusters, seed: Int) -> Families {
   var rng = random.stream(seed, 1), families = Families { offspring: [], parents: [] }
   surroundings = Region.rectangle(-8.0, -8.0, 18.0, 18.0)
-  for parent in chance.draw(Ground.new(surroundings), model.parent_density, edit rng) {
+  for parent in chance.draw(Ground { region: surroundings }, model.parent_density, edit rng) {
     before = families.offspring.size
     for _ in 0..chance.poisson_count(model.mean_offspring, edit rng) {
       point = match model.spread {

@@ -6,12 +6,11 @@ import math { pi }
 import random { Rng }
 import ../geometry/neighbors { NeighborGrid }
 import ../geometry/point { Bounds, Point, check_bounds, random_in_bounds }
-import ../geometry/region { Region }
 import ../geometry/separation { Direction, are_apart, check_apart, position, shorter_is_kept }
 import ../geometry/trapezoid { Trapezoid }
 import ../geometry/unit { Unit, are_closer, is_rounded, rounded }
 import ../ground/density_map { DensityMap, Block, blocks_in }
-import ../ground/ground { has_weight, record_in }
+import ../ground/ground { Ground, has_weight }
 import ../ground/mosaic { Mosaic, Tile }
 import ../problem { Problem, check_count, check_not_negative, check_positive }
 
@@ -31,33 +30,28 @@ pub data Effort {
   margin: F64 = 5.0,
 }
 
-pub fn draw(
-  region: Region,
-  map: DensityMap?,
-  unit: Unit?,
-  model: Spacing,
-  effort: Effort,
-  edit rng: Rng,
-) -> List<Point> fails Problem {
-  claim if succeeds { are_apart(result, model.min_distance, unit) }
+pub fn draw(ground: Ground, model: Spacing, effort: Effort, edit rng: Rng) -> List<Point>
+    fails Problem {
+  claim if succeeds { are_apart(result, model.min_distance, ground.unit) }
   claim if succeeds and model.repulsion is some(repulsion) and repulsion.factor == 0.0 {
-    are_apart(result, repulsion.range, unit)
+    are_apart(result, repulsion.range, ground.unit)
   }
 
   claim if succeeds {
-    every point in result { region.contains(point) and has_weight(map, point) }
+    every point in result { ground.allows(point) }
   }
 
   claim if succeeds {
-    every point in result { is_rounded(point, unit) }
+    every point in result { is_rounded(point, ground.unit) }
   }
 
   check_model(model, effort)
+  Ground { region, map, unit } = ground
   rules = Rules.new(model, unit)
   box = region.bounds.widened(effort.margin * rules.reach)
   var points = run_chain(box, rules, effort.sweeps, map, edit rng)
   points.retain(point => region.contains(point))
-  points = points.filter_map(place => record_in(region, map, unit, place))
+  points = points.filter_map(place => ground.record(place))
 
   // The check is quickest along the region's longer side.
   direction: Direction = if region.bounds.width() >= region.bounds.height() { :across } else { :up }
@@ -94,7 +88,7 @@ fn run_chain(
   bounds: Bounds,
   rules: Rules,
   sweeps: Int,
-  map: DensityMap?,
+  map: read DensityMap?,
   edit rng: Rng,
 ) -> List<Point> fails Problem {
   check_bounds(bounds)

@@ -1,5 +1,5 @@
+import ../geometry/region { Region }
 import ../geometry/unit { unit_of }
-import ../ground/ground { Ground }
 import ../tests/samples { at, averages, close_pairs, mean, patchwork, plot, regions }
 import ./chance
 
@@ -12,7 +12,7 @@ fn sample(
   unit: F64? = none,
 ) -> List<Point> {
   var rng = random.new(seed)
-  draw(region, map, unit_of(unit), model, effort, edit rng)
+  draw(Ground { region, map, unit: unit_of(unit) }, model, effort, edit rng)
 }
 
 test "points are inside and apart, however crowded" (seed: Int, shape: u8, size: u8, power: u8) {
@@ -54,7 +54,7 @@ fn sample_by_rejection(region: Region, model: Spacing, seed: Int) -> List<Point>
   repulsion = model.repulsion else panic("the model has a repulsion")
   var rng = random.stream(seed, 1)
   loop {
-    points = chance.draw(Ground.new(region), model.activity, edit rng)
+    points = chance.draw(Ground { region }, model.activity, edit rng)
     if close_pairs(points, model.min_distance) > 0 { continue }
     if rng.float() < repulsion.factor.powi(close_pairs(points, repulsion.range)) { return points }
   }
@@ -166,7 +166,7 @@ fn sample_on_patchwork(model: Spacing, seed: Int) -> List<Point> {
   (region, map) = (plot(), patchwork())
   var rng = random.stream(seed, 1)
   loop {
-    even = chance.draw(Ground.new(region), 6.0 * model.activity, edit rng)
+    even = chance.draw(Ground { region }, 6.0 * model.activity, edit rng)
     points = even.filter(point => 6.0 * rng.float() < map.weight_at(point))
     if close_pairs(points, model.min_distance) > 0 { continue }
     if rng.float() < repulsion.factor.powi(close_pairs(points, repulsion.range)) { return points }

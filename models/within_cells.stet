@@ -2,9 +2,10 @@
 
 import random { Rng }
 import ../geometry/point { Point }
-import ../geometry/region { Region, pieces_in }
+import ../geometry/region { Region }
 import ../ground/grid { Cell, Grid, part_in_cell }
-import ../ground/mosaic { Mosaic, Tile }
+import ../ground/ground { Ground }
+import ../ground/mosaic { Mosaic }
 
 // Each cell's part of a region, or none if that has no area. Only the cells that hold a point are
 // here, so a fine grid costs little.
@@ -15,8 +16,7 @@ pub fn CellParts.new(region: Region, grid: Grid, points: [Point]) -> CellParts {
   for point in points {
     cell = grid.cell_of(point)
     if mosaics.has(cell) { continue }
-    pieces = pieces_in(region, part_in_cell(region.bounds, grid, cell))
-    tiles = pieces.map(shape => Tile { shape, weight: 1.0 })
+    tiles = Ground { region }.tiles_in(part_in_cell(region.bounds, grid, cell))
     mosaics[cell] = if tiles.is_empty() { none } else { Mosaic.new(tiles) }
   }
 

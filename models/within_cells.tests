@@ -1,5 +1,5 @@
 import random
-import ../ground/ground { Ground }
+import ../ground/sampler { SiftedGround }
 import ../tests/samples { at, averages, plot, regions, ring }
 import ./chance
 
@@ -12,7 +12,7 @@ test "each point moves, and stays in the region and in its cell" (seed: Int) {
   var rng = random.new(seed)
   region = regions()[rng.below(3)]
   grid = Grid.new(plot().bounds.widened(rng.float()), rng.between(1, 9), rng.between(1, 9))
-  points = chance.scatter(Ground.new(region), 30, edit rng)
+  points = chance.scatter(SiftedGround.without_unit(region), 30, edit rng)
   for i, point in sample(region, grid, points, seed) {
     expect point != points[i] and region.contains(point)
     expect grid.cell_of(point) == grid.cell_of(points[i])
