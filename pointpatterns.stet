@@ -218,9 +218,10 @@ pub fn ripley_k(
   map: DensityMap? = none,
 ) -> List<F64> fails Problem {
   check_map(region, map)
-  ripley.check_pattern(Ground { region, map }, points)
+  ground = Ground { region, map }
+  ripley.check_pattern(ground, points)
   ripley.check_distances(distances)
-  ripley.curve(region, points, distances, map)
+  ripley.curve(ground, points, distances)
 }
 
 // Returns 50 distances that suit a pattern of `count` points.
@@ -258,7 +259,7 @@ pub fn test_pattern(
     sift(given) is some(sifted)
       and verdict.is_ranked(
         result,
-        ripley.curve(region, tested, tested_at, map, unit_of(unit)),
+        ripley.curve(given, tested, tested_at),
         chance_curves(sifted, tested.size, tested_at, seed, options.simulations),
         options.level,
         options.side,
@@ -268,7 +269,7 @@ pub fn test_pattern(
   // Every simulation whose K equals the pattern's counts against significance.
   claim if succeeds
       and sift(given) is some(sifted)
-      and ripley.curve(region, tested, tested_at, map, unit_of(unit)) returns own {
+      and ripley.curve(given, tested, tested_at) returns own {
     result.rank
       >= 1 + chance_curves(sifted, tested.size, tested_at, seed, options.simulations)
         .count(curve => identical(curve, own))
@@ -276,11 +277,7 @@ pub fn test_pattern(
 
   claim if succeeds { result.simulations == options.simulations }
   claim if succeeds {
-    verdict.is_explained(
-      result,
-      tested_at,
-      ripley.curve(region, tested, tested_at, map, unit_of(unit)),
-    )
+    verdict.is_explained(result, tested_at, ripley.curve(given, tested, tested_at))
   }
 
   // The report lists just the points that weren't tested, and there are none without a unit.
@@ -313,7 +310,7 @@ pub fn test_pattern(
 
   distances = options.distances else default_distances(region, remaining.size)
   ripley.check_distances(distances)
-  observed = ripley.curve(region, remaining, distances, map, ground.unit)
+  observed = ripley.curve(ground, remaining, distances)
   sifted = sift(ground) else fail :unit_too_coarse
   simulated = chance_curves(sifted, remaining.size, distances, seed, options.simulations)
   report = compare_curves(distances, observed, simulated, options.level, options.side)
@@ -335,14 +332,14 @@ pub fn test_within_cells(
   claim if succeeds {
     verdict.is_ranked(
       result,
-      ripley.curve(region, points, tested_at),
+      ripley.curve(Ground { region }, points, tested_at),
       curves_within_cells(region, grid, points, tested_at, seed, options.simulations),
       options.level,
       options.side,
     )
   }
 
-  claim if succeeds and ripley.curve(region, points, tested_at) returns own {
+  claim if succeeds and ripley.curve(Ground { region }, points, tested_at) returns own {
     result.rank
       >= 1 + curves_within_cells(region, grid, points, tested_at, seed, options.simulations)
         .count(curve => identical(curve, own))
@@ -353,7 +350,7 @@ pub fn test_within_cells(
   }
 
   claim if succeeds {
-    verdict.is_explained(result, tested_at, ripley.curve(region, points, tested_at))
+    verdict.is_explained(result, tested_at, ripley.curve(Ground { region }, points, tested_at))
   }
 
   spec is_good = verdict.is_usable_level(options.level, options.simulations)

@@ -25,21 +25,16 @@ const greatest_mass = 1e150
 
 const default_steps = 50
 
-// Returns K at each distance. The points have to be in the region and on some weight, and the
-// distances have to pass `check_distances`.
+// Returns K at each distance. The ground has to allow the points, and the distances have to pass
+// `check_distances`.
 //
 // This uses Ripley's isotropic correction: if only half of the circle through a neighbor is in the
 // region, that neighbor stands in for two.
-pub fn curve(
-  region: Region,
-  points: [Point],
-  distances: [F64],
-  map: DensityMap? = none,
-  unit: Unit? = none,
-) -> List<F64> {
+pub fn curve(ground: Ground, points: [Point], distances: [F64]) -> List<F64> {
   require points.size >= 2, distances.size >= 1
   claim result.size == distances.size
 
+  Ground { region, map, unit } = ground
   ruler = Ruler.new(region, distances, unit)
   var grid = NeighborGrid.new(region.bounds, F64(points.size), ruler.reach / 2.0)
   for point in points { grid.cells[grid.cell_of(point)].push(point) }

@@ -3,28 +3,32 @@ import ../ground/sampler { SiftedGround }
 import ../models/chance
 import ../tests/samples { at, averages, plot, pond, regions, square }
 
+fn k_of(region: Region, points: [Point], distances: [F64], map: DensityMap? = none) -> List<F64> {
+  curve(Ground { region, map }, points, distances)
+}
+
 test "a neighbor counts from its own distance on" {
   points = [at(4.0, 5.0), at(5.0, 5.0), at(5.0, 7.0)]
-  expect curve(plot(), points, [0.5, 1.0, 2.0, 2.5]).map(k => k.round_to(9))
+  expect k_of(plot(), points, [0.5, 1.0, 2.0, 2.5]).map(k => k.round_to(9))
     == [0.0, 33.333333333, 66.666666667, 100.0]
 }
 
 test "points in the same place are neighbors at any distance" {
-  expect curve(plot(), [at(0.0, 0.0), at(0.0, 0.0)], [0.0, 1.0]) == [100.0, 100.0]
+  expect k_of(plot(), [at(0.0, 0.0), at(0.0, 0.0)], [0.0, 1.0]) == [100.0, 100.0]
 }
 
 test "a neighbor along the border stands in for those beyond it" {
   // A quarter of the circle around the first point is inside, and half of the second's.
-  expect curve(plot(), [at(0.0, 0.0), at(1.0, 0.0)], [1.0])[0].is_near(100.0 * 6.0 / 2.0, 1e-9)
+  expect k_of(plot(), [at(0.0, 0.0), at(1.0, 0.0)], [1.0])[0].is_near(100.0 * 6.0 / 2.0, 1e-9)
 }
 
 test "points in opposite corners give a finite K" {
-  expect curve(plot(), [at(0.0, 0.0), at(10.0, 10.0)], [1e308]) == [10_000.0]
+  expect k_of(plot(), [at(0.0, 0.0), at(10.0, 10.0)], [1e308]) == [10_000.0]
 }
 
 test "neighbors on the rim of the smallest disc give a finite K" {
   speck = Region.disc(at(0.0, 0.0), 1e-154)
-  expect curve(speck, [at(1e-154, 0.0), at(1e-154, 1e-170)], [1e-160])[0].is_finite()
+  expect k_of(speck, [at(1e-154, 0.0), at(1e-154, 1e-170)], [1e-160])[0].is_finite()
 }
 
 fn plain_k(region: Region, points: [Point], limit: F64) -> F64 {
@@ -48,7 +52,7 @@ test "it agrees with adding up every pair" (seed: Int) {
   points = chance.scatter(SiftedGround.without_unit(region), count, edit rng)
   reach = 0.1 + 4.0 * rng.float()
   distances = [reach / 3.0, reach / 2.0, reach]
-  for i, k in curve(region, points, distances) {
+  for i, k in k_of(region, points, distances) {
     expect k.is_near(plain_k(region, points, distances[i]), 1e-9)
   }
 }
@@ -58,9 +62,9 @@ test "the order of the points changes no digit" (seed: Int) {
   region = regions()[rng.below(3)]
   var points = chance.scatter(SiftedGround.without_unit(region), 40, edit rng)
   distances = default_distances(region, points.size)
-  before = curve(region, points, distances)
+  before = k_of(region, points, distances)
   rng.shuffle(edit points)
-  expect curve(region, points, distances) == before
+  expect k_of(region, points, distances) == before
 }
 
 test "K at one distance doesn't depend on which others were asked for" (seed: Int) {
@@ -68,7 +72,7 @@ test "K at one distance doesn't depend on which others were asked for" (seed: In
   region = regions()[rng.below(3)]
   points = chance.scatter(SiftedGround.without_unit(region), 40, edit rng)
   distances = [0.5, 1.0, 2.0, 4.0]
-  expect curve(region, points, distances) == distances.map(one => curve(region, points, [one])[0])
+  expect k_of(region, points, distances) == distances.map(one => k_of(region, points, [one])[0])
 }
 
 // On a lattice, a point is often on the border, or just as near to two edges.
@@ -78,9 +82,9 @@ test "a pattern ties with its mirror images" (seed: Int) {
   spots = List.filled_by(40, _ => at(F64(rng.below(41)) / 4.0, F64(rng.below(41)) / 4.0))
   points = spots.filter(point => region.contains(point))
   distances = [0.5, 1.0, 2.0, 4.0]
-  original = curve(region, points, distances)
-  expect curve(region, points.map(point => at(10.0 - point.x, point.y)), distances) == original
-  expect curve(region, points.map(point => at(point.y, point.x)), distances) == original
+  original = k_of(region, points, distances)
+  expect k_of(region, points.map(point => at(10.0 - point.x, point.y)), distances) == original
+  expect k_of(region, points.map(point => at(point.y, point.x)), distances) == original
 }
 
 test "for independent points, K averages the area of a circle in a region of any shape" {
@@ -89,7 +93,7 @@ test "for independent points, K averages the area of a circle in a region of any
   distances = [0.5, 2.0, 4.0]
   curves = List.filled_by(
     1000,
-    _ => curve(region, chance.scatter(SiftedGround.without_unit(region), 20, edit rng), distances),
+    _ => k_of(region, chance.scatter(SiftedGround.without_unit(region), 20, edit rng), distances),
   )
   for i, distance in distances {
     expect averages(curves.map(values => values[i]), pi * distance * distance)
@@ -137,7 +141,7 @@ test "on a map, it agrees with adding up every pair, however little they count" 
   points = chance.scatter(SiftedGround.without_unit(region), count, edit rng)
   reach = 0.1 + 4.0 * rng.float()
   distances = [reach / 3.0, reach / 2.0, reach]
-  for i, k in curve(region, points, distances, map) {
+  for i, k in k_of(region, points, distances, map) {
     expect k.is_near(plain_k_on(map, region, points, distances[i]), 1e-11 * k)
   }
 }
@@ -149,10 +153,10 @@ test "on a map, neither the order of the points nor the other distances change a
   (region, map) = (regions()[rng.below(3)], random_map(edit rng))
   var points = chance.scatter(SiftedGround.without_unit(region), 40, edit rng)
   distances = [0.0, 0.5, 1.0, 2.0, 4.0]
-  before = curve(region, points, distances, map)
+  before = k_of(region, points, distances, map)
   rng.shuffle(edit points)
-  expect curve(region, points, distances, map) == before
-  expect distances.map(one => curve(region, points, [one], map)[0]) == before
+  expect k_of(region, points, distances, map) == before
+  expect distances.map(one => k_of(region, points, [one], map)[0]) == before
 }
 
 test "equal weights give the plain K" (seed: Int) {
@@ -162,7 +166,7 @@ test "equal weights give the plain K" (seed: Int) {
   points =
     chance.scatter(SiftedGround.without_unit(region), 30, edit rng) + [at(0.0, 5.0), at(0.0, 5.0)]
   distances = [0.0, 0.5, 2.0, 20.0]
-  expect curve(region, points, distances, map) == curve(region, points, distances)
+  expect k_of(region, points, distances, map) == k_of(region, points, distances)
 }
 
 test "with every pair in reach and clear of the border, K is just the area on any map" (seed: Int) {
@@ -170,22 +174,22 @@ test "with every pair in reach and clear of the border, K is just the area on an
   (map, count) = (random_map(edit rng), rng.between(2, 30))
   points =
     chance.scatter(SiftedGround.without_unit(Region.rectangle(3.0, 4.5, 4.0, 5.5)), count, edit rng)
-  expect curve(plot(), points, [2.0], map) == [100.0]
+  expect k_of(plot(), points, [2.0], map) == [100.0]
 }
 
 test "the least weight and the greatest give a finite K together" {
   map = DensityMap.new(plot().bounds, [[5e-324, 1e308]])
   points = [at(4.0, 5.0), at(5.0, 5.0), at(6.0, 5.0)]
-  expect curve(plot(), points, [1.0, 2.0], map) == [50.0, 100.0]
-  expect curve(plot(), points + [at(4.0, 3.0)], [1.0, 2.0], map) == [0.0, 100.0]
+  expect k_of(plot(), points, [1.0, 2.0], map) == [50.0, 100.0]
+  expect k_of(plot(), points + [at(4.0, 3.0)], [1.0, 2.0], map) == [0.0, 100.0]
 }
 
 test "for chance on a map with no weight of 0, K is about the area of a circle" {
   var rng = random.new(1)
   (region, map) = (regions()[each(0..3)], DensityMap.new(plot().bounds, [[1.0, 4.0], [2.0, 0.5]]))
-  ground = SiftedGround.without_unit(region, map)
+  sifted = SiftedGround.without_unit(region, map)
   values =
-    List.filled_by(200, _ => curve(region, chance.scatter(ground, 100, edit rng), [1.0], map)[0])
+    List.filled_by(200, _ => k_of(region, chance.scatter(sifted, 100, edit rng), [1.0], map)[0])
   expect averages(values, pi)
 }
 
@@ -193,5 +197,5 @@ test "cells of weight 0 aren't border, so they raise K" {
   var rng = random.new(1)
   (region, map) = (plot(), DensityMap.new(plot().bounds, [[0.0, 1.0]]))
   points = chance.scatter(SiftedGround.without_unit(region, map), 2000, edit rng)
-  expect curve(region, points, [0.1], map)[0].is_near(2.0 * pi * 0.01, 0.005)
+  expect k_of(region, points, [0.1], map)[0].is_near(2.0 * pi * 0.01, 0.005)
 }

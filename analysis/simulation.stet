@@ -6,6 +6,7 @@ import ../geometry/point { Point }
 import ../geometry/region { Region }
 import ../geometry/unit { is_rounded }
 import ../ground/grid { Grid }
+import ../ground/ground { Ground }
 import ../ground/sampler { SiftedGround }
 import ../models/chance
 import ../models/within_cells { CellParts, rescatter }
@@ -23,24 +24,12 @@ pub fn chance_curves(
   claim every i, curve in result {
     identical(
       curve,
-      ripley.curve(
-        sifted.ground().region,
-        chance_pattern(sifted, count, seed, i),
-        distances,
-        sifted.ground().map,
-        sifted.ground().unit,
-      ),
+      ripley.curve(sifted.ground(), chance_pattern(sifted, count, seed, i), distances),
     )
   }
 
   parallel.filled_by(simulations, i => {
-    ripley.curve(
-      sifted.ground().region,
-      chance_pattern(sifted, count, seed, i),
-      distances,
-      sifted.ground().map,
-      sifted.ground().unit,
-    )
+    ripley.curve(sifted.ground(), chance_pattern(sifted, count, seed, i), distances)
   })
 }
 
@@ -66,7 +55,7 @@ pub fn curves_within_cells(
     identical(
       curve,
       ripley.curve(
-        region,
+        Ground { region },
         pattern_within_cells(region, grid, points, CellParts.new(region, grid, points), seed, i),
         distances,
       ),
@@ -75,7 +64,11 @@ pub fn curves_within_cells(
 
   parts = CellParts.new(region, grid, points)
   parallel.filled_by(simulations, i => {
-    ripley.curve(region, pattern_within_cells(region, grid, points, parts, seed, i), distances)
+    ripley.curve(
+      Ground { region },
+      pattern_within_cells(region, grid, points, parts, seed, i),
+      distances,
+    )
   })
 }
 
