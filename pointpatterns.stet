@@ -4,6 +4,7 @@
 pub module
 
 import random
+import ./analysis/observed { Selection, check_points, select }
 import ./analysis/ranking
 import ./analysis/ripley
 import ./analysis/simulation { chance_curves, curves_within_cells }
@@ -219,7 +220,7 @@ pub fn ripley_k(
 ) -> List<F64> fails Problem {
   check_map(region, map)
   ground = Ground { region, map }
-  ripley.check_pattern(ground, points)
+  check_points(ground, points)
   ripley.check_distances(distances)
   ripley.curve(ground, points, distances)
 }
@@ -250,7 +251,7 @@ pub fn test_pattern(
   unit: F64? = none,
 ) -> Report fails Problem uses nothing {
   spec multiples = all_rounded(points, unit_of(unit))
-  spec tested = multiples.filter(point => region.contains(point) and has_weight(map, point))
+  spec tested = multiples.filter(point => is_testable(region, map, point))
   spec tested_at = options.distances else default_distances(region, tested.size)
   spec given = Ground { region, map, unit: unit_of(unit) }
 
@@ -282,7 +283,8 @@ pub fn test_pattern(
 
   // The report lists just the points that weren't tested, and there are none without a unit.
   claim if succeeds {
-    result.left_out == range_list(0, points.size).filter(i => not given.allows(multiples[i]))
+    result.left_out
+      == range_list(0, points.size).filter(i => not is_testable(region, map, multiples[i]))
   }
 
   claim if succeeds and unit is none { result.left_out.is_empty() }
@@ -294,7 +296,7 @@ pub fn test_pattern(
     and tested.size >= 2
     and is_usable_map(region, map)
     and (every point in points { not is_off_unit(point, unit_of(unit)) })
-    and (every point in multiples { given.allows(point) or given.is_near(point) })
+    and (every point in multiples { is_testable(region, map, point) or given.is_near(point) })
     and (unit is none or sift(given) is not none)
 
   claim if is_good { succeeds or fails :not_finite(_) } else { fails }
@@ -303,19 +305,20 @@ pub fn test_pattern(
   ground = Ground { region, map, unit: unit_of(unit) }
   check_multiples(points, ground.unit)
   check_map(region, map)
-  recorded = all_rounded(points, ground.unit)
-  ripley.check_pattern(ground, recorded)
-  remaining = recorded.filter(point => ground.allows(point))
-  if remaining.size < 2 { fail :too_few_points }
+  Selection { kept, left_out } = select(ground, all_rounded(points, ground.unit))
 
-  distances = options.distances else default_distances(region, remaining.size)
+  distances = options.distances else default_distances(region, kept.size)
   ripley.check_distances(distances)
-  observed = ripley.curve(ground, remaining, distances)
+  observed = ripley.curve(ground, kept, distances)
   sifted = sift(ground) else fail :unit_too_coarse
-  simulated = chance_curves(sifted, remaining.size, distances, seed, options.simulations)
+  simulated = chance_curves(sifted, kept.size, distances, seed, options.simulations)
   report = compare_curves(distances, observed, simulated, options.level, options.side)
-  left_out = List.filled_by(points.size, i => i).filter(i => not ground.allows(recorded[i]))
   Report { ..report, left_out }
+}
+
+// This says which points a test has to measure, apart from the code that picks them.
+spec fn is_testable(region: Region, map: DensityMap?, point: Point) -> Bool {
+  region.contains(point) and has_weight(map, point)
 }
 
 // Tests a pattern on uneven ground for which there's no map. Each simulation has as many points in

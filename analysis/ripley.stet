@@ -6,7 +6,7 @@ import ../geometry/point { Point, Slack }
 import ../geometry/region { Region, border_near }
 import ../geometry/unit { Unit, longest_within }
 import ../ground/density_map { DensityMap }
-import ../ground/ground { Ground, has_weight }
+import ../ground/ground { Ground }
 import ../problem { Problem, check_not_negative }
 
 // A neighbor stands in for at most 100. Otherwise one pair in opposite corners would make K
@@ -178,20 +178,6 @@ pub fn default_distances(region: Region, count: Size) -> List<F64> {
   width = min(region.area.sqrt(), min(region.bounds.width(), region.bounds.height()))
   reach = min(width / 4.0, (region.area / F64(count)).sqrt() * (1000.0 / pi).sqrt())
   List.filled_by(default_steps, step => reach * F64(step + 1) / F64(default_steps))
-}
-
-// With a unit, a point passes if rounding could have put it where it is. It's then to be left out.
-pub fn check_pattern(ground: Ground, points: [Point]) fails Problem {
-  if points.size < 2 { fail :too_few_points }
-  if points.find_where(point => not ground.region.contains(point) and not ground.is_near(point))
-      is some(index) {
-    fail :point_outside(index)
-  }
-
-  if points.find_where(point => not has_weight(ground.map, point) and not ground.is_near(point))
-      is some(index) {
-    fail :point_on_zero_weight(index)
-  }
 }
 
 pub spec fn are_usable_distances(distances: [F64]) -> Bool {
