@@ -1,6 +1,6 @@
 // Points that discourage close neighbors (a Strauss process, with an optional hard core).
 
-part patches
+part patches, workload
 
 import math { pi }
 import random { Rng }
@@ -93,11 +93,7 @@ fn run_chain(
 ) -> List<Point> fails Problem {
   check_bounds(bounds)
   if map is some(given) { return run_chain_on(given, bounds, rules, sweeps, edit rng) }
-  expected = min(rules.rough_density(), rules.greatest_density()) * bounds.area()
-  check_count(expected)
-
-  var grid = NeighborGrid.new(bounds, expected, rules.reach)
-  tries = 1 + (expected / F64(grid.cells.size)).to_int_clamped(0)
+  var (grid, tries) = even_cells(bounds, rules)
   for _ in 0..sweeps {
     for cell in 0..grid.cells.size {
       site = Site { cell, others: 0, count_if_unhindered: rules.activity * grid.cell_area() }
@@ -115,8 +111,8 @@ fn run_chain(
 type Rules {
   activity: F64,
   min_distance: F64,
-  range: F64,
   factor: F64,
+  unrounded_reach: F64,  // The longer of `min_distance` and the repulsion's range.
   rounded_core: RoundedCore?,
   reach: F64,
 }
@@ -142,7 +138,7 @@ fn RoundedCore.forbids(self, grid: NeighborGrid, place: Point) -> Bool {
 
 fn Rules.new(model: Spacing, unit: Unit? = none) -> Rules {
   repulsion = model.repulsion else Repulsion { range: 0.0, factor: 1.0 }
-  range = max(model.min_distance, repulsion.range)
+  unrounded_reach = max(model.min_distance, repulsion.range)
   rounded_core: RoundedCore? = match unit {
     some(given) if hard_distance(model) > 0.0 => RoundedCore {
       unit: given,
@@ -154,18 +150,26 @@ fn Rules.new(model: Spacing, unit: Unit? = none) -> Rules {
   Rules {
     activity: model.activity,
     min_distance: model.min_distance,
-    range,
     factor: repulsion.factor,
+    unrounded_reach,
     rounded_core,
-    reach: if rounded_core is some(core) { max(range, core.reach()) } else { range },
+    reach: if rounded_core is some(core) {
+      max(unrounded_reach, core.reach())
+    } else {
+      unrounded_reach
+    },
   }
 }
 
 // Returns how likely a new point is here, next to how likely it would be with no neighbors.
 fn Rules.welcome(self, grid: NeighborGrid, point: Point) -> F64 {
   var welcome = 1.0
-  grid.each_distance(point, @range, distance => {
-    if distance < @min_distance { welcome = 0.0 } else if distance < @range { welcome *= @factor }
+  grid.each_distance(point, @unrounded_reach, distance => {
+    if distance < @min_distance {
+      welcome = 0.0
+    } else if distance < @unrounded_reach {
+      welcome *= @factor
+    }
   })
 
   welcome
@@ -174,24 +178,6 @@ fn Rules.welcome(self, grid: NeighborGrid, point: Point) -> F64 {
 // This isn't part of `welcome`, so that only changes that would be accepted pay for it.
 inline fn Rules.stays_apart(self, grid: NeighborGrid, place: Point) -> Bool {
   not (@rounded_core is some(core) and core.forbids(grid, place))
-}
-
-// Estimates the pattern's density, which only sets the size of the cells and of a sweep. The
-// density is about activity * exp(-density * shadow), where shadow is the area that a point denies
-// to others, and this is Winitzki's approximate solution. A point can't deny more than the `room`
-// that there is.
-fn Rules.rough_density(self, room: F64 = F64.infinity()) -> F64 {
-  core = min(pi * @min_distance * @min_distance, room)
-  shadow = core + (1.0 - @factor) * (min(pi * @range * @range, room) - core)
-  if @activity * shadow < 1e-9 { return @activity }
-  log = (@activity * shadow).log1p()
-  log * (1.0 - log.log1p() / (2.0 + log)) / shadow
-}
-
-// With a rounded core, there's at most one point for each pair of multiples. This is only a limit
-// on ground that fills their squares, since a speck can have a pair to itself.
-fn Rules.greatest_density(self) -> F64 {
-  if @rounded_core is some(core) { core.unit.size.powi(-2) } else { F64.infinity() }
 }
 
 type Change = add | remove | move

@@ -291,6 +291,12 @@ test "with a unit, the default sweeps fill each spot as its odds say, whatever s
   expect shortfall.abs() <= 4.0 * variance.sqrt() + 1.0
 }
 
+test "on a map, a unit caps a count that would be too large for an Int without it" {
+  model = Spacing { activity: 1e30, min_distance: 1e-15 }
+  map = DensityMap.new(plot().bounds, [[1.0, 4.0]])
+  expect sample(plot(), model, 1, Effort { margin: 0.0 }, map, 5.0).size == 9
+}
+
 test "a fine unit leaves a thin row as many points as it has with none" {
   set_time_limit(120s)
   rows = List.filled_by(10_000, row => List.filled(1, F64(Int(row % 2000 == 1000))))
