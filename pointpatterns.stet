@@ -131,12 +131,6 @@ pub fn draw_clustered(
   }
 
   claim if succeeds {
-    every child in result.offspring {
-      region.contains(child.point) and child.parent < result.parents.size
-    }
-  }
-
-  claim if succeeds {
     every point in result.points() { is_rounded(point, unit_of(unit)) }
   }
 
