@@ -10,7 +10,7 @@ pub data Selection { kept: List<Point>, left_out: List<Int> }
 type Fate = kept | left_out | outside | on_zero_weight
 
 // A point that's off the ground is only left out if rounding could have put it there.
-fn fate_of(ground: Ground, point: Point) -> Fate {
+inline fn fate_of(ground: Ground, point: Point) -> Fate {
   if ground.allows(point) { return :kept }
   if ground.is_near(point) { return :left_out }
   if ground.region.contains(point) { :on_zero_weight } else { :outside }

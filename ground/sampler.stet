@@ -46,7 +46,8 @@ pub fn Sampler.tries_for(self, peak_density: F64) -> F64 {
 }
 
 // Returns a place that falls in proportion to the weight, or none if it fell on an overhang.
-pub fn Sampler.try_point(self, edit rng: Rng) -> Point? {
+// Independent points are about 2% slower if this isn't inline.
+pub inline fn Sampler.try_point(self, edit rng: Rng) -> Point? {
   claim if result is some(point) { @ground.allows(point) }
 
   some(mosaic) = @mosaic else return @ground.region.random_point(edit rng)
