@@ -1,9 +1,65 @@
 # pointpatterns
-Draws point patterns that cluster or repel within a region, and tests whether an observed pattern is
-more clumped, or more spaced, than chance would make it. It's a package for Stet programs:
+This package tells you whether points on a map, such as trees, defects or shops, are more clumped or
+more evenly spaced than chance would make them, and at which distances. It also draws random patterns
+that cluster, repel or do neither. It's for Stet programs, and you add it to yours like this:
 
     stet add PATH/TO/THIS/FOLDER local/pointpatterns
 
+## Testing your own points
+Give `test_pattern` the region that you surveyed, the points that you found there, and a seed for its
+simulations. If you rounded the coordinates, give the unit that you rounded to as well. Save this as
+your program's src/main.stet, and run it with `stet run`.
+```stet
+import local/pointpatterns { Point, Region }
+
+fn main() {
+  // A round plot of 500 square metres, whose trees were recorded to the nearest metre.
+  plot = Region.disc(Point { x: 0.0, y: 0.0 }, 12.62)
+  positions = [
+    (-6, 4), (-5, 5), (-7, 5), (-6, 6), (-5, 3), (13, 0), (3, -7), (4, -6), (2, -6), (4, -8),
+    (3, -5), (5, 7), (6, 8), (6, 6), (-8, -5), (0, 1),
+  ]
+
+  trees = positions.map(((x, y)) => Point { x: F64(x), y: F64(y) })
+
+  report = pointpatterns.test_pattern(plot, trees, seed: 1, unit: 1.0)
+  Console.print("p = {report.p_value}")
+  for scale in report.scales {
+    Console.print("{scale.departure} from {scale.from.to_fixed(1)} to {scale.to.to_fixed(1)} m")
+  }
+
+  for index in report.left_out {
+    Console.print("left out the tree at {trees[index].x}, {trees[index].y}")
+  }
+}
+```
+```text
+p = 0.001
+clumped from 1.5 to 4.1 m
+left out the tree at 13, 0
+```
+None of 999 patterns of mere chance was as extreme as these trees, which have too many neighbors
+within 1.5 to 4.1 metres. If p had been over 0.05, no distances would be listed. The tree at (13, 0) is
+outside the plot, but rounding could have put it there, so the test leaves it out and says so. A point
+that's further out gets the test refused.
+
+[Testing](#testing) describes the options and the report, and [How far it's checked](#how-far-its-checked)
+says what's proved and what's only tested.
+
+## Regions
+| Call | Region |
+|-|-|
+| `Region.rectangle(left, bottom, right, top)` | An upright rectangle |
+| `Region.disc(center, radius)` | A disc |
+| `Region.polygon(outline, holes)` | Any polygon whose edges don't cross. The holes are optional |
+
+A region has `area`, `bounds` and `contains(point)`, and includes its border. The plane is flat, so
+project latitudes and longitudes first.
+
+## Drawing
+The same seed gives the same pattern. The points aren't always in a random order, so shuffle them
+before you take a part. This program draws clusters and tests them, and the later examples use its
+`plot`.
 ```stet
 import local/pointpatterns { Clusters, Region }
 
@@ -23,22 +79,8 @@ fn main() {
 139 trees, p = 0.001
 clumped from 0.5 to 12.5
 ```
-Your own points are a list of `Point { x, y }`. demo/main.stet maps and tests one pattern of each
-kind. To build it, run `stet build demo/main.stet -o tmp/demo`.
-
-## Regions
-| Call | Region |
-|-|-|
-| `Region.rectangle(left, bottom, right, top)` | An upright rectangle |
-| `Region.disc(center, radius)` | A disc |
-| `Region.polygon(outline, holes)` | Any polygon whose edges don't cross. The holes are optional |
-
-A region has `area`, `bounds` and `contains(point)`, and includes its border. The plane is flat, so
-project latitudes and longitudes first.
-
-## Drawing
-The same seed gives the same pattern. The points aren't always in a random order, so shuffle them
-before you take a part.
+demo/main.stet maps and tests one pattern of each kind. To build it, run
+`stet build demo/main.stet -o tmp/demo`.
 
 | Call | Pattern |
 |-|-|
@@ -48,7 +90,8 @@ before you take a part.
 | `draw_spaced(region, spacing, seed)` | Points that repel (Strauss, hard core, or both) |
 
 **Clustered** points are in `offspring`, each with a `point` and a `parent`, which is an index into
-`parents`. Parents beyond the border send in their offspring from any distance, with no cutoff.
+`parents`. That list has only the parents with some offspring in the region. Parents beyond the border
+send in their offspring from any distance, with no cutoff.
 
 **Spaced** points never come closer than `min_distance`. With a `repulsion`, each pair within its
 `range` makes a pattern `factor` times as likely. `activity` is the density that there'd be without
@@ -63,6 +106,9 @@ goes beyond the region by five times the longer of those two distances. If discs
 Then pass more sweeps, as in `effort: Effort { sweeps: 3000 }`, until the count stops growing. Too
 short a run also leaves faint stripes, one `min_distance` apart, of up to about 7% in density.
 
+A weak repulsion with a long range is slow. In a plot of side 100, a range of 50 and a factor of 0.999
+took a minute for 582 points.
+
 ## Testing
 `ripley_k(region, points, distances)` returns K at each distance: the mean number of neighbors within
 it, divided by the density. It's about π r² for independent points. Ripley's isotropic correction
@@ -72,7 +118,8 @@ K comes out too low at distances over 30 times the strip's width.
 `test_pattern(region, points, seed)` ranks that curve among those of 999 patterns of as many
 independent points. It ranks whole curves, by their extreme rank length (Myllymäki et al., 2017), so
 looking at many distances doesn't add false alarms. `TestOptions` sets the `simulations`, the `level`
-(0.05), the `distances` and the `side` (`:either`, `:clumped` or `:spaced`).
+(0.05), the `distances` and the `side`. It looks both ways (`:either`) unless you ask for `:clumped`
+or `:spaced`.
 
 | In the report | What it is |
 |-|-|
@@ -134,6 +181,9 @@ of the region a weight above 0. An observed point on weight 0 is refused too, un
   the same gaps.
 - **A map that was estimated from the same points doesn't give a fair test.** It has soaked up some
   of their clumping, and the simulations get no such fit. Use a map from other data, or a grid.
+- **A test against a map finds little when the weights span thousands.** At 3,000 to 1 it found 3 of 60
+  clustered patterns, where a test within a 5 by 5 grid found them all. One stray point on a weight of
+  a millionth turned 20 of 20 clumped verdicts into spaced ones.
 - A weight that packs spaced points tightly needs more sweeps, as a high activity does. So do small
   spots of very great weight that are within reach of each other, since the first to get a point
   holds on to it.
@@ -145,6 +195,8 @@ plain K, and the options and the report are those of `test_pattern`.
 
 - **Clumps larger than a cell count as ground,** and a trend within a cell counts as clumping. So
   choose cells that are larger than the clumps you're looking for, and choose them before you look.
+- **This test takes no unit, and has false alarms on coarsely rounded points.** It called 19 of 20
+  chance patterns significant, for 1,000 points at whole numbers in a plot of side 100.
 
 ## Recording to a unit
 If you record points to the nearest metre or pixel, give that `unit`, such as 1 or 0.1. Both
@@ -187,9 +239,12 @@ unit, so for K between exact multiples, read a report's `steps`.
   its index in your list. So is a test with under two points remaining.
 - A multiple gets only the points of the region that are nearest to it. So a row of multiples along a
   side has half as many as the next.
-- A hard minimum leaves somewhat fewer points with a unit, and far fewer if the unit is so large that
-  they run out of multiples. For the chain's margin, that minimum counts as 3 units longer. A unit
-  needs no extra sweeps, even on a map of small spots or thin rows.
+- A unit that's coarser than a map's rows can leave some of them empty.
+- A hard minimum leaves fewer points with a unit, even if it's far below the unit. With a minimum of 0.1
+  and a unit of 1, about 3,300 remained of 4,900. There are far fewer if the unit is so large that they
+  run out of multiples.
+- For the chain's margin, a hard minimum counts as 3 units longer. A unit needs no extra sweeps, even on
+  a map of small spots or thin rows.
 
 ## Speed
 bench/main.stet gave these times on four cores. Only the two tests use more than one.
@@ -225,6 +280,18 @@ hard minimum distance. A fixed count is also slow in a slanted strip that passes
 the multiples. One that was a million units long and held none took 34 s to refuse.
 
 ## How far it's checked
+It's proved that every drawn point is inside its region, and that each clustered point names a parent
+that could have scattered it. It's also proved that a verdict comes from your pattern's exact rank among
+the simulations, with ties counted against significance. A hard minimum distance is checked on every
+call.
+
+The statistics are only tested. That covers whether each model has the right distribution, whether K is
+computed correctly, and whether false alarms come as often as the level says. Much of the geometry is
+only tested too, such as which cell a point is in.
+
+To check all of this yourself, run `stet prove --thorough`, and then `stet test --thorough --scripts`.
+The rest of this section says just where each proof stops.
+
 **Proved,** for every call that returns, with a unit or without:
 
 | What's proved | Where the proof stops, and tests take over |

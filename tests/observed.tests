@@ -1,6 +1,6 @@
 // Which observed points a test keeps, which it leaves out, and which it refuses.
 
-import pointpatterns { DensityMap, Point, Region, Report, TestOptions }
+import pointpatterns { DensityMap, Departure, Point, Region, Report, TestOptions }
 import random
 import ./samples {
   Lattice, any_region, at, averages, brief, by_hand, field, halves, recorded, ring, square,
@@ -61,6 +61,30 @@ fn test_trees(points: [Point]) -> Report {
 test "trees that were rounded out of a round plot are listed, and the rest are tested" {
   plain = test_trees(ring([(0, 0), (3, 4), (-5, 2)]))
   expect plain.left_out == [] and test_trees(trees()) == Report { ..plain, left_out: [1, 3] }
+}
+
+test "the first example in README.md gives what it shows" {
+  report = test_trees(ring([
+    (-6, 4),
+    (-5, 5),
+    (-7, 5),
+    (-6, 6),
+    (-5, 3),
+    (13, 0),
+    (3, -7),
+    (4, -6),
+    (2, -6),
+    (4, -8),
+    (3, -5),
+    (5, 7),
+    (6, 8),
+    (6, 6),
+    (-8, -5),
+    (0, 1),
+  ]))
+  expect report.p_value == 0.001 and report.left_out == [5]
+  expect report.scales.map(scale => (scale.departure, scale.from.round_to(1), scale.to.round_to(1)))
+    == [(Departure.clumped, 1.5, 4.1)]
 }
 
 test "a point that rounding can't explain is refused by its own index" {
