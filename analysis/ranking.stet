@@ -66,6 +66,7 @@ pub fn overall_ranks(curves: [List<F64>], steps: Size, side: Side) -> List<Int> 
   in_order = profiles.sorted()
   var ranks = List<Int>()
   for i, own in profiles {
+    // Each rank so far is the one that the definition gives.
     invariant every j in 0..i { ranks[j] == count_as_extreme(curves, curves[j], side) }
 
     rank = count_up_to(in_order, own)
@@ -73,6 +74,7 @@ pub fn overall_ranks(curves: [List<F64>], steps: Size, side: Side) -> List<Int> 
     // Sorting the profiles changes no count.
     prove rank == profiles.count(other => other <= profiles[i])
     prove rank == count_as_extreme(curves, curves[i], side) by {
+      // Counting profiles is counting curves, since each curve has its own.
       profiles_give_rank(curves, profiles, i, side)
     }
 

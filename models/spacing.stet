@@ -62,7 +62,10 @@ pub fn draw(ground: Ground, model: Spacing, effort: Effort, edit rng: Rng) -> Li
 
   if not points.all(point => has_weight(map, point)) { panic("the chain put a point on weight 0") }
 
+  // Keeping the hard distance keeps the minimum.
   proof shorter_is_kept(points, model.min_distance, hard_distance(model), unit)
+
+  // It keeps the range too, if the factor is 0.
   proof shorter_is_kept(points, model.repulsion?.range else 0.0, hard_distance(model), unit)
   points
 }
